@@ -1,0 +1,15 @@
+# Notes
+
+## Open questions about the spec
+- **What does "rule out" mean?** Each complaint states two or three facts about the culprit, such as "it holds the pipe" and "it isn't sending". An observation rules out a suspect whose answer contradicts one of them. A question that the complaint says nothing about rules out nobody.
+- **What's less than full credit worth?** The right name earns 25 points, and each other suspect that the cited observations rule out earns 15 more, up to 100. The wrong name earns 0. Citing a useless observation costs nothing.
+- **What if someone tampers with a helper during a case?** If a helper dies, or the answer to a telltale question is no longer the verified one, the case ends unscored. Grading it could be unfair.
+
+## Rules that must always hold
+1. I'm never given a case whose telltale evidence wasn't seen in the running processes first.
+2. Every case that I'm given can be solved for full credit in the turns that I have.
+3. Each answer costs me exactly one turn, nothing else costs one, and I get no answers beyond my allowance.
+4. No observation ever rules out the real culprit.
+5. I get full credit exactly when I name the culprit and the observations that I cite rule out everyone else.
+6. When the case ends, however it ends, none of its helpers is left running.
+7. The helpers do my machine no harm, however long I think.
