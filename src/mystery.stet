@@ -1,0 +1,64 @@
+// The suspects, the questions and the faults, and how an answer rules a suspect out.
+
+pub type Suspect = archiver | backup | courier | digest | exporter | fetcher
+
+pub const suspect_count = 6
+
+// Each question looks for one sign, which a suspect either shows or doesn't.
+pub table Question | wording: Str                    | sign: Str {
+  pipes            | "Who holds a pipe?"             | "holding report.pipe open for writing"
+  locks            | "Who holds a lock?"             | "holding a lock on the ledger"
+  files            | "Who has which files open?"     | "holding a deleted file open"
+  state            | "Who is asleep, or stopped?"    | "stopped"
+  cpu              | "Who is using the CPU?"         | "using the CPU"
+  memory           | "Whose memory is growing?"      | "growing in memory"
+  reads            | "Who is reading data?"          | "reading data"
+  writes           | "Who is writing data?"          | "writing data"
+  children         | "Who has children, or zombies?" | "the parent of a zombie"
+}
+
+pub const question_count = 9
+
+// A fault is named for its complaint, so that choosing one gives nothing away.
+pub type Fault = report | payroll | memory | battery | disk | defunct
+
+// Returns whether the culprit shows a question's sign, or none if the complaint doesn't say.
+// The complaints in story.stet have to state each of these facts.
+pub table culprit_shows(fault: Fault, question: Question) -> Bool? {
+  :report  | :pipes            => true
+  :report  | :cpu or :writes   => false
+  :payroll | :locks or :state  => true
+  :memory  | :memory           => true
+  :memory  | :reads            => false
+  :battery | :cpu              => true
+  :battery | :reads or :writes => false
+  :disk    | :files or :writes => true
+  :defunct | :children         => true
+  :defunct | :state            => false
+  _        | _                 => none
+}
+
+pub fn Fault.is_telltale(self, question: Question) -> Bool {
+  culprit_shows(self, question) is not none
+}
+
+// The questions that bear on the complaint. Asking them all is the known solution.
+pub fn Fault.telltales(self) -> List<Question> {
+  Question.all.filter(question => @is_telltale(question))
+}
+
+// Whether each suspect shows a sign, in the order of `Suspect.all`.
+pub type Answer = [Bool; suspect_count]
+
+pub data Observation { question: Question, answer: Answer }
+
+pub fn Observation.rules_out(self, fault: Fault, suspect: Suspect) -> Bool {
+  claim result == (culprit_shows(fault, @question) == some(not @answer[Int(suspect)]))
+
+  expected = culprit_shows(fault, @question) else return false
+  @answer[Int(suspect)] != expected
+}
+
+pub fn is_ruled_out(fault: Fault, observations: [Observation], suspect: Suspect) -> Bool {
+  observations.any(observation => observation.rules_out(fault, suspect))
+}
