@@ -1,0 +1,34 @@
+import ./mystery { Question }
+import ./samples { report_case, report_evidence, seen, shown_by }
+
+test "a case opens with its telltale observations as the solution" {
+  expect report_case([]).solution == [seen(:pipes), seen(:cpu), seen(:writes)]
+}
+
+test "a case doesn't open unless its solution fits the allowance" {
+  expect Case.open(:report, :courier, report_evidence(), 3).turns_left() == 3
+  expect Case.open(:report, :courier, report_evidence(), each(0, 2)) fails :too_few_turns(3)
+}
+
+test "a case doesn't open if the evidence clears the culprit" {
+  var evidence = report_evidence()
+  evidence[Int(Question.pipes)] = shown_by([:archiver, :backup])
+  expect Case.open(:report, :courier, evidence, 5) fails :inconclusive
+}
+
+test "a case doesn't open if an innocent looks just as guilty" {
+  var evidence = report_evidence()
+  evidence[Int(Question.cpu)] = shown_by([])
+  expect Case.open(:report, :courier, evidence, 5) fails :inconclusive
+}
+
+test "each question costs a turn, even a useless or a repeated one" {
+  expect report_case([:pipes, :memory, :pipes]).turns_left() == 2
+}
+
+test "only a telltale answer has to stay as it was" {
+  case = report_case([])
+  expect case.agrees_with(seen(:cpu))
+  expect not case.agrees_with(Observation { question: :cpu, answer: shown_by([:fetcher]) })
+  expect case.agrees_with(Observation { question: :memory, answer: shown_by([:fetcher]) })
+}
