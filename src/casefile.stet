@@ -19,6 +19,17 @@ pub type Case {
   }
   claim @notebook.size <= @allowance
   claim not is_ruled_out(@fault, @notebook, @culprit)
+  // Asking one of the solution's questions gives the solution's answer.
+  claim every step in @solution {
+    every noted in @notebook {
+      if noted.question == step.question { noted == step }
+    }
+  }
+  claim every step in @solution {
+    @fault.is_telltale(step.question) and every other in @solution {
+      if other.question == step.question { other == step }
+    }
+  }
 
 pub type Unfair = inconclusive | too_few_turns(Size)
 
