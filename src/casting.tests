@@ -1,0 +1,47 @@
+import ./casefile { Case }
+import ./mystery { Observation, is_ruled_out }
+
+fn observe_all(cast: Cast) -> List<Observation> {
+  evidence = cast.evidence()
+  Question.all.map(question => Observation { question, answer: evidence[Int(question)] })
+}
+
+test "every cast makes a case that opens" (fault: Fault, seed: Int) {
+  cast = deal(fault, seed)
+  expect Case.open(fault, cast.culprit, cast.evidence(), 3).culprit == cast.culprit
+}
+
+test "no telltale question can be skipped" (fault: Fault, seed: Int) {
+  observations = observe_all(deal(fault, seed))
+  for skipped in fault.telltales() {
+    rest = observations.filter(observation => observation.question != skipped)
+    expect Suspect.all.count(suspect => not is_ruled_out(fault, rest, suspect)) >= 2
+  }
+}
+
+test "nobody is guilty of a second fault" (fault: Fault, seed: Int) {
+  observations = observe_all(deal(fault, seed))
+  for other in Fault.all.filter(each => each != fault) {
+    expect Suspect.all.all(suspect => is_ruled_out(other, observations, suspect))
+  }
+}
+
+test "several innocents are odd" (fault: Fault, seed: Int) {
+  cast = deal(fault, seed)
+  expect Suspect.all.count(each => each != cast.culprit and cast.roles[Int(each)].signs.size > 0)
+    >= 3
+}
+
+test "a seed repeats its case" (seed: Int) {
+  expect deal(draw_fault(seed), seed) == deal(draw_fault(seed), seed)
+}
+
+test "any suspect may be guilty of any fault" {
+  var drawn = Set<(Fault, Suspect)>()
+  for seed in 0..300 {
+    cast = deal(draw_fault(seed), seed)
+    drawn.add((cast.fault, cast.culprit))
+  }
+
+  expect drawn.size == Fault.all.size * Suspect.all.size
+}
