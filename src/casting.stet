@@ -1,4 +1,5 @@
 // Deals each suspect a role: one culprit, a near miss for each telltale, and odd bystanders.
+import json { Json }
 import random
 import ./casefile { Evidence }
 import ./mystery { Fault, Question, Suspect, culprit_shows, question_count, suspect_count }
@@ -21,6 +22,8 @@ pub data Role {
   signs: List<Question>,  // The questions whose signs it shows.
   quirks: List<Quirk> = [],
 }
+
+pub Role is Json
 
 pub data Cast {
   fault: Fault,

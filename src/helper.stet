@@ -1,0 +1,179 @@
+// A helper process. It's another copy of this program, running in the case's private folder.
+//
+// It reads its job from standard input, so that ps gives nothing away, says when it's ready, and
+// then carries on until it's killed. All that it uses is bounded.
+import error
+import exec
+import io
+import json { Json }
+import net
+import system
+import tasks
+import unix { Process }
+import ./casting { Role }
+
+pub const ready_line = "ready"
+
+// A helper does a little work, and then rests for this long.
+const rest = 100ms
+const spin_ns = 15_000_000
+pub const block_bytes = 4096
+
+// A deleted file is emptied and begun again at this size.
+const max_trace_bytes = 1 << 20
+
+// A leak is freed and begun again at 3 MiB. Past that the heap may get huge pages, and would then
+// grow in rare jumps that a short watch misses.
+const max_leaked_blocks = 768
+
+const hoard_bytes = 24 << 20
+
+// The report and the payroll are the victims in their complaints.
+pub type Job = suspect(Role) | report | payroll
+
+pub Job is Json
+
+// Starts a helper that has yet to be given its job. ps shows it under this name.
+pub fn start(name: Setting, take options: exec.Start) -> exec.Child {
+  named = exec.Start { ..options, argv0: name, input_permit: exec.any_input() }
+  match exec.start("/proc/self/exe --helper", named) {
+    :started(child) => child
+    :not_runnable => fail error.other("this program can't start a copy of itself")
+    :failed(cause) => fail error.other("a helper didn't start: {cause}")
+  }
+}
+
+pub fn open_pipe(path: Path, way: exec.Direction) -> net.Conn {
+  match Exec.open_stream(path, way) {
+    :ok(pipe) => pipe
+    :failed(cause) => fail io.error(path, cause)
+  }
+}
+
+fn open_locked(path: Path, shared: Bool) -> io.File {
+  file = io.open_to_write(path, create: false)
+  file.lock(0s, shared)
+  file
+}
+
+fn open_deleted() -> io.File {
+  path: Path = "trace-{Process.pid()}.log"
+  file = io.create_new(path, none)
+  io.remove(path, durable: false)
+  file
+}
+
+fn block() -> List<u8> { List.filled(block_bytes, u8('.')) }
+
+// What a suspect keeps for others to find.
+type Belongings {
+  inbox: io.File? = none,
+  report_pipe: net.Conn? = none,
+  deleted_trace: io.File? = none,
+  results: io.File? = none,
+  files: List<io.File> = [],
+  pipes: List<net.Conn> = [],
+  children: List<exec.Child> = [],
+  hoard: List<u8> = [],
+  leaked: List<List<u8>> = [],
+}
+
+fn Belongings.gather(role: Role) -> Belongings {
+  var kept = Belongings {}
+  for sign in role.signs {
+    match sign {
+      :pipes => kept.report_pipe = open_pipe("report.pipe", :writes)
+      :locks => kept.files.push(open_locked("ledger", shared: true))
+      :files => kept.deleted_trace = open_deleted()
+      :reads => kept.inbox = io.open("inbox")
+
+      // With no job to read, this child exits at once. Nobody waits for it.
+      :children => kept.children.push(start("worker", exec.Start {}))
+
+      // The game does the stopping, and `work` does the rest.
+      :state | :cpu | :memory | :writes => {}
+    }
+  }
+
+  if role.signs.has(:writes) and kept.report_pipe is none and kept.deleted_trace is none {
+    kept.results = io.open_to_write("results", create: false)
+  }
+
+  for quirk in role.quirks {
+    match quirk {
+      :taps_report_pipe => kept.pipes.push(open_pipe("report.pipe", :reads))
+      :holds_spool_pipe => kept.pipes.push(open_pipe("spool.pipe", :both))
+      :locks_diary => kept.files.push(open_locked("diary", shared: false))
+      :opens_ledger => kept.files.push(io.open("ledger"))
+      :opens_diary => kept.files.push(io.open("diary"))
+      :hoards_memory => kept.hoard = List.filled(hoard_bytes, u8('.'))
+
+      // This child waits forever for a job.
+      :has_living_child => kept.children.push(start("worker", exec.Start { input: :socket_pair }))
+    }
+  }
+
+  kept
+}
+
+fn spin() {
+  started = Process.read_clock(:thread)
+  while Process.read_clock(:thread) - started < spin_ns {}
+}
+
+fn Belongings.leak_block(edit self) {
+  if @leaked.size == max_leaked_blocks { @leaked.clear() }
+  @leaked.push(block())
+}
+
+fn Belongings.write_block(edit self) {
+  if @report_pipe is some(pipe) { pipe.add(block()) }
+  if @results is some(file) { file.write_at(0, block()) }
+  if @deleted_trace is some(file) {
+    if file.size() >= max_trace_bytes { file.resize(0) }
+    file.add(block())
+  }
+}
+
+fn Belongings.work(edit self, role: Role) {
+  if role.signs.has(:cpu) { spin() }
+  if role.signs.has(:memory) { @leak_block() }
+  if role.signs.has(:writes) { @write_block() }
+  if @inbox is some(inbox) { _ = inbox.read_exact(0, block_bytes) }
+}
+
+fn say_ready() { io.write_stdout("{ready_line}\n") }
+
+fn play_suspect(role: Role) {
+  var kept = Belongings.gather(role)
+
+  // The first round touches new pages, which shouldn't be mistaken for growth.
+  kept.work(role)
+  say_ready()
+  while tasks.sleep(rest) is :woke { kept.work(role) }
+}
+
+// Finishes once the last writer has closed the pipe.
+fn play_report() {
+  pipe = open_pipe("report.pipe", :reads)
+  say_ready()
+
+  var received = List<u8>()
+  while Net.read(pipe, edit received, block_bytes) is :ok(_) { received.clear() }
+}
+
+// Finishes once it has the ledger to itself.
+fn play_payroll() {
+  ledger = io.open_to_write("ledger", create: false)
+  say_ready()
+  ledger.lock()
+}
+
+pub fn run() {
+  orders = io.read_stdin_line(system.no_limit) else return
+  match json.decode<Job>(orders) {
+    :suspect(role) => play_suspect(role)
+    :report => play_report()
+    :payroll => play_payroll()
+  }
+}
