@@ -1,15 +1,61 @@
 import cli
 import io
+import sockets
+import tasks
+import ./casefile { Unfair }
+import ./casting
+import ./family { Died }
+import ./game { NotVerified }
 import ./helper
 import ./mystery { Fault }
 import ./pages
+import ./procfs { Unreadable }
 
 // Starts a family of misbehaving processes. Find the culprit before your turns run out.
 data Options {
-  case: Fault,  // which complaint to investigate
+  case: Fault?,  // which complaint to investigate, if not one at random
+  seed: Size?,   // the same seed deals the same case, so that a class can share one
+  turns: Size?,  // how many questions may be asked, if not two more than the case needs
 }
 
 Options is cli.Cli { case as "--case" }
+
+// Short enough to write on a blackboard.
+const fresh_seeds = 1_000_000
+
+fn play(options: Options) {
+  seed = options.seed else Random.below(fresh_seeds)
+  cast = casting.deal(options.case else casting.draw_fault(seed), seed)
+  allowance = options.turns else (cast.fault.telltales().size + game.spare_turns)
+
+  io.write_stdout("Starting the suspects, and checking the evidence...\n\n")
+  family.with_helpers(cast, helpers => {
+    (case, seen) = game.open_case(cast, allowance, () => helpers.watch())
+    io.write_stdout(pages.briefing(case, seen))
+  })
+}
+
+fn play_and_report(options: Options) -> u8 {
+  play(options) catch e {
+    // After a signal, a failure only says that some wait was cut short.
+    if tasks.is_canceled() { return 1 }
+
+    return match e {
+      Unfair(:too_few_turns(needed)) =>
+        io.report(2, "detective: this case needs at least {needed} turns")
+      Unfair(:inconclusive) | NotVerified(_) =>
+        io.report(1, "detective: no case was opened, as its evidence didn't show up in /proc")
+      Died(died) => io.report(1, "detective: the {died.name} has died, so the case is void")
+      Unreadable(unreadable) => io.report(
+        1,
+        "detective: can't understand /proc/{unreadable.pid}/{unreadable.file}. Linux 5.14 or later is needed",
+      )
+      else => io.report(1, "detective: {e}")
+    }
+  }
+
+  0
+}
 
 fn main() -> u8 {
   if Env.args() is ["--helper"] {
@@ -18,6 +64,8 @@ fn main() -> u8 {
   }
 
   options = cli.read<Options>("detective") catch e { return cli.report(e) }
-  io.write_stdout(pages.complaint(options.case)) catch e { return io.report(1, "detective: {e}") }
-  0
+  (exit_code, received) =
+    sockets.until_signal([:int, :term, :hup, :quit], 30s, () => play_and_report(options))
+  if received is some(signal) { Signals.exit_with_signal(signal) }
+  exit_code
 }

@@ -1,7 +1,10 @@
 // The text that the student reads.
+import unicode
 import unicode/wrapping
-import ./mystery { Fault }
+import ./casefile { Case }
+import ./mystery { suspect_count }
 import ./story
+import ./survey { Survey }
 
 const page_width = 78
 
@@ -11,7 +14,28 @@ fn paragraph(prose: Str) -> Text {
   rows.join("\n") + "\n"
 }
 
-pub fn complaint(fault: Fault) -> Text {
-  told = story.of(fault)
-  "THE PROCESS DETECTIVE: {told.title}\n\n{paragraph(told.complaint)}"
+fn indent(block: Str) -> Text { block.lines().map(line => "  {line}\n").join("") }
+
+fn columns(rows: [List<Text>], alignments: [unicode.Align] = []) -> Text {
+  indent(unicode.format_table(rows, alignments))
+}
+
+fn lineup(seen: Survey) -> Text {
+  var rows: List<List<Text>> = [["NAME", "PID"]]
+  for position, reading in seen {
+    part = if position < suspect_count { "suspect" } else { "the victim, and not a suspect" }
+    rows.push([reading.name, "{reading.pid}", part])
+  }
+
+  columns(rows, [:left, :right])
+}
+
+pub fn briefing(case: Case, seen: Survey) -> Text {
+  told = story.of(case.fault)
+  [
+    "THE PROCESS DETECTIVE: {told.title}\n",
+    paragraph(told.complaint),
+    "These are real processes, running on this machine now. One is the culprit.\n",
+    lineup(seen),
+  ].join("\n")
 }

@@ -1,0 +1,147 @@
+// Starts a case's helpers in a private folder, watches them, and stops them all.
+import error
+import exec
+import file_details
+import io
+import json
+import streams
+import system
+import tasks
+import ./casting { Cast }
+import ./helper { Job }
+import ./mystery { Fault, Suspect }
+import ./procfs
+import ./survey { Prop, Reading, Survey }
+
+// Generous, since a whole class may be starting cases on one machine.
+const patience = 20s
+
+type Member { name: Text, pid: Int, child: exec.Child }
+
+// The members are in the order of a Survey.
+pub type Family { folder: Path, members: List<Member> = [] }
+
+table victim_of(fault: Fault) -> Job? {
+  :report                                  => :report
+  :payroll                                 => :payroll
+  :memory or :battery or :disk or :defunct => none
+}
+
+fn make_props(folder: Path) {
+  io.save("{folder}/inbox", List.filled(helper.block_bytes, u8('.')), durable: false)
+  for name in ["diary", "errors.log", "ledger", "results"] {
+    io.save("{folder}/{name}", "", durable: false)
+  }
+
+  for name in ["report.pipe", "spool.pipe"] { file_details.make_pipe("{folder}/{name}", 0o600) }
+}
+
+// Starts a helper, and waits until it has taken up its job.
+fn Family.add(edit self, name: Str, job: Job) {
+  options = exec.Start {
+    input: :socket_pair,
+    output: :socket_pair,
+    error: :file("{@folder}/errors.log", :append),
+    folder: @folder,
+    group: :new_group,  // Its children are killed with it, and Ctrl-C reaches only the game.
+  }
+
+  child = helper.start(system.any_setting(name), options)
+  orders = Exec.stream(child, :input) else panic("the input is a socket")
+  replies = Exec.stream(child, :output) else panic("the output is a socket")
+  pid = Exec.pid(child)
+  @members.push(Member { name, pid, child })
+
+  is_ready = tasks.limit_waits(patience, () => {
+    orders.add("{json.encode(job)}\n")
+    var lines = streams.LineReader.new(system.no_limit)
+    replies.next_line(edit lines) and lines.line() == helper.ready_line
+  })
+
+  if not is_ready {
+    fail error.other("the {name} didn't start: {io.read_text("{@folder}/errors.log").trim()}")
+  }
+}
+
+fn Family.launch(edit self, cast: Cast) {
+  make_props(@folder)
+
+  // Until everyone is in place, these keep the victims from finishing, and let a helper open
+  // either end of the pipe. They're let go at the end of this function.
+  _both_ends = helper.open_pipe("{@folder}/report.pipe", :both)
+  _ledger = io.lock("{@folder}/ledger", shared: true)
+
+  for position, role in cast.roles {
+    @add(Suspect.all[position].name, :suspect(role))
+    if role.signs.has(:state)
+        and Exec.signal(@members[position].child, :stop, false) is :failed(cause) {
+      fail error.other("a helper couldn't be suspended: {cause}")
+    }
+  }
+
+  if victim_of(cast.fault) is some(job) { @add(cast.fault.name, job) }
+}
+
+fn list_props(folder: Path) -> List<Prop> {
+  var props = List<Prop>()
+  for name in io.list_names(folder) {
+    details = file_details.metadata("{folder}/{name}", follow: false) else continue
+    props.push(Prop { name, inode: details.inode, is_pipe: details.kind == :pipe })
+  }
+
+  props
+}
+
+pub data Died { name: Text }
+
+fn Member.snapshot(self) -> procfs.Snapshot {
+  procfs.snapshot(@pid) catch procfs.Exited(_) { fail Died { name: @name } }
+}
+
+// Reads every member's /proc files twice, a moment apart. A member isn't waited for until the case
+// ends, so its process ID can't have passed to a stranger.
+pub fn Family.watch(self) -> Survey {
+  before = @members.map(member => member.snapshot())
+  if tasks.sleep(survey.watch_time) is not :woke { fail error.other("interrupted") }
+
+  after = @members.map(member => member.snapshot())
+  props = list_props(@folder)
+  var readings = List<Reading>()
+  for at, member in @members {
+    readings.push(Reading.new(member.name, member.pid, before[at], after[at], props))
+  }
+
+  readings
+}
+
+// Kills the members and their children, and waits until they're gone, even after Ctrl-C.
+fn Family.stop(edit self) {
+  tasks.uncanceled(patience, () => {
+    endings = @members.map(member => exec.stop(member.child, :kill, patience))
+    exec.stop_adopted(:kill, 0s)
+    while Exec.reap() is :exited(_, _) | :killed(_, _) {}
+
+    if endings.has(:timed_out) { fail error.other("a helper was killed, but hasn't gone yet") }
+  })
+}
+
+// Runs `investigate` while the cast's helpers are alive. If this program is itself killed, Linux
+// kills them too.
+pub fn with_helpers<T: Owned, E>(cast: Cast, investigate: fn(Family) -> T fails E) -> T {
+  // The helpers' children come to this process when the helpers die, so that it can collect them.
+  if Exec.adopt_orphans() is :failed(cause) { fail error.other("can't adopt orphans: {cause}") }
+
+  io.with_temp_folder(folder => {
+    var family = Family { folder }
+    outcome = {
+      family.launch(cast)
+      investigate(family)
+    } catch e {
+      family.stop()
+      fail e
+    }
+
+    family.stop()
+    outcome
+  })
+}
