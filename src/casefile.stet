@@ -64,7 +64,7 @@ pub fn Case.agrees_with(self, observation: Observation) -> Bool {
 
 // Spends a turn on an observation.
 pub fn Case.record(edit self, observation: Observation) {
-  require @turns_left() > 0, @agrees_with(observation)
+  proved require @turns_left() > 0, @agrees_with(observation)
   claim self == Case { ..old self, notebook: old @notebook + [observation] }
   claim @turns_left() == (old self).turns_left() - 1
 

@@ -1,6 +1,13 @@
 // Runs a case. `watch` surveys the live processes.
+import io
+import system
+import ./answers
 import ./casefile { Case }
 import ./casting { Cast }
+import ./commands { Mistake }
+import ./layout { paragraph }
+import ./mystery { Question }
+import ./pages
 import ./survey { Survey }
 
 // A watch can be unlucky, as when it catches a leak starting over, so it's tried this often.
@@ -23,4 +30,62 @@ pub fn open_case<E>(cast: Cast, allowance: Size, watch: fn() -> Survey fails E) 
   }
 
   fail NotVerified {}
+}
+
+// A telltale answer is no longer the one that was verified, so the case can't be graded fairly.
+pub data Disturbed { question: Question }
+
+// Spends a turn on a fresh look at the processes, and returns the answer's page.
+fn ask<E>(edit case: Case, question: Question, watch: fn() -> Survey fails E) -> Text {
+  claim if succeeds {
+    case.turns_left() == (old case).turns_left() - 1
+      and case.notebook.last() is some(noted)
+      and noted.question == question
+  }
+
+  claim if fails { case == old case }
+
+  if case.turns_left() == 0 { fail Mistake.no_turns_left }
+
+  for _ in 0..max_watches {
+    seen = watch()
+    observation = survey.observe(seen, question)
+    if case.agrees_with(observation) {
+      case.record(observation)
+      return answers.page(case.notebook.size, question, seen)
+    }
+  }
+
+  fail Disturbed { question }
+}
+
+fn show(page: Str) { io.write_stdout("{page}\n") }
+
+// Takes commands until the student quits. The end of the input counts as quitting.
+pub fn investigate<E>(edit case: Case, briefing: Str, watch: fn() -> Survey fails E) {
+  var notes = List<Text>()
+  show(briefing)
+  show(pages.help())
+  loop {
+    io.write_stdout(pages.prompt(case))
+    line = io.read_stdin_line(system.no_limit)
+    show("")
+
+    {
+      match commands.parse((line else return).utf8_lossy()) {
+        :ask(question) => {
+          page = ask(edit case, question, watch)
+          show(page)
+          notes.push(page)
+        }
+        :notes => show(pages.notes(notes))
+        :briefing => show(briefing)
+        :help => show(pages.help())
+        :quit => return
+        :blank => {}
+      }
+    } catch Mistake(mistake) {
+      show(paragraph(mistake.advice))
+    }
+  }
 }

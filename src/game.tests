@@ -1,5 +1,6 @@
-import ./mystery { Fault, Question, Suspect }
-import ./samples { survey_showing }
+import system { FakeStdin, FakeStdout }
+import ./mystery { Fault, Suspect }
+import ./samples { report_case, report_evidence, seen, shown_by, survey_showing }
 
 test "a case opens on the first watch that shows what was planted" (fault: Fault, seed: Int) {
   cast = casting.deal(fault, seed)
@@ -22,4 +23,57 @@ test "a case stays shut if any one sign isn't as it was planted" (
   var live = cast.evidence()
   live[Int(question)][Int(suspect)] = not live[Int(question)][Int(suspect)]
   expect open_case(cast, 5, () => survey_showing(live)) fails NotVerified {}
+}
+
+// The courier has let go of the pipe.
+fn tampered_survey() -> Survey {
+  var evidence = report_evidence()
+  evidence[Int(Question.pipes)] = shown_by([:archiver, :backup])
+  survey_showing(evidence)
+}
+
+test "an unlucky watch is repeated, and costs nothing extra" {
+  var case = report_case([]), watches = 0
+  _ = ask(edit case, :pipes, () => {
+    watches += 1
+    if watches == 1 { tampered_survey() } else { survey_showing(report_evidence()) }
+  })
+
+  expect case.notebook == [seen(:pipes)]
+}
+
+test "evidence that stays changed voids the case" {
+  var case = report_case([])
+  expect ask(edit case, :pipes, tampered_survey) fails Disturbed { question: :pipes }
+  expect case.notebook.is_empty()
+}
+
+with Stdin = FakeStdin.new(""), Stdout = FakeStdout.new()
+
+fn printed() -> Text { Stdout.out.utf8_lossy() }
+
+// Plays the sample case with this input, and returns the case as it was left.
+fn play(typed: [u8]) -> Case {
+  Stdin.input = copy typed
+  var case = report_case([])
+  investigate(edit case, "The briefing", () => survey_showing(report_evidence()))
+  case
+}
+
+test "mistakes and rereading are free" {
+  expect play("pipes\nnotes\ncase\nhelp\npipez\n\ncpu reads\nquit\ncpu\n").turns_left() == 4
+  expect printed().count("Observation 1: Who holds a pipe?") == 2
+  expect printed().count("The briefing") == 2
+}
+
+test "bytes that aren't text are only a mistake" {
+  expect play([0xff, 0x1b, '\n']).turns_left() == 5
+  expect printed().contains(Mistake.unknown.advice)
+}
+
+test "the student gets the first five answers, and no more" (asked: List<Question>) {
+  case = play(asked.map(question => "{question.name}\n").join(""))
+  expect case.notebook == asked.first_items(5).map(question => seen(question))
+  expect printed().count("Observation ") == min(asked.size, 5)
+  expect printed().count(Mistake.no_turns_left.advice) == max(asked.size - 5, 0)
 }

@@ -5,7 +5,7 @@ import tasks
 import ./casefile { Unfair }
 import ./casting
 import ./family { Died }
-import ./game { NotVerified }
+import ./game { Disturbed, NotVerified }
 import ./helper
 import ./mystery { Fault }
 import ./pages
@@ -30,8 +30,10 @@ fn play(options: Options) {
 
   io.write_stdout("Starting the suspects, and checking the evidence...\n\n")
   family.with_helpers(cast, helpers => {
-    (case, seen) = game.open_case(cast, allowance, () => helpers.watch())
-    io.write_stdout(pages.briefing(case, seen))
+    (opened, seen) = game.open_case(cast, allowance, () => helpers.watch())
+    var case = opened
+    briefing = pages.briefing(case, seen)
+    game.investigate(edit case, briefing, () => helpers.watch())
   })
 }
 
@@ -45,6 +47,10 @@ fn play_and_report(options: Options) -> u8 {
         io.report(2, "detective: this case needs at least {needed} turns")
       Unfair(:inconclusive) | NotVerified(_) =>
         io.report(1, "detective: no case was opened, as its evidence didn't show up in /proc")
+      Disturbed(disturbed) => io.report(
+        1,
+        "detective: the evidence on {disturbed.question.name} has changed, so the case is void",
+      )
       Died(died) => io.report(1, "detective: the {died.name} has died, so the case is void")
       Unreadable(unreadable) => io.report(
         1,

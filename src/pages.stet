@@ -1,7 +1,7 @@
 // The text that the student reads.
 import ./casefile { Case }
 import ./layout { columns, paragraph }
-import ./mystery { suspect_count }
+import ./mystery { Question, suspect_count }
 import ./story
 import ./survey { Survey }
 
@@ -23,4 +23,27 @@ pub fn briefing(case: Case, seen: Survey) -> Text {
     "These are real processes, running on this machine now. One is the culprit.\n",
     lineup(seen),
   ].join("\n")
+}
+
+pub fn help() -> Text {
+  questions: List<List<Text>> = Question.all.map(question => [question.name, question.wording])
+  free_commands: List<List<Text>> = [
+    ["notes", "Read your observations again."],
+    ["case", "Read the complaint again."],
+    ["help", "List these commands."],
+    ["quit", "Give up."],
+  ]
+
+  [
+    "Each question costs a turn, so choose the ones that bear on the complaint.\n",
+    columns(questions),
+    "These are free.\n",
+    columns(free_commands),
+  ].join("\n")
+}
+
+pub fn prompt(case: Case) -> Text { "[{case.turns_left().with_noun("turn", "turns")} left] > " }
+
+pub fn notes(answers: [Text]) -> Text {
+  if answers.is_empty() { "You haven't observed anything yet.\n" } else { answers.join("\n") }
 }
