@@ -5,6 +5,7 @@ import ./answers
 import ./casefile { Case }
 import ./casting { Cast }
 import ./commands { Mistake }
+import ./grading { Accusation }
 import ./layout { paragraph }
 import ./mystery { Question }
 import ./pages
@@ -61,8 +62,14 @@ fn ask<E>(edit case: Case, question: Question, watch: fn() -> Survey fails E) ->
 
 fn show(page: Str) { io.write_stdout("{page}\n") }
 
-// Takes commands until the student quits. The end of the input counts as quitting.
-pub fn investigate<E>(edit case: Case, briefing: Str, watch: fn() -> Survey fails E) {
+// Takes commands until the student accuses someone. Returns none if they quit, or the input ends.
+pub fn investigate<E>(
+  edit case: Case,
+  briefing: Str,
+  watch: fn() -> Survey fails E,
+) -> Accusation? {
+  claim if succeeds and result is some(accusation) { accusation.cites_only_what_was_seen(case) }
+
   var notes = List<Text>()
   show(briefing)
   show(pages.help())
@@ -72,16 +79,20 @@ pub fn investigate<E>(edit case: Case, briefing: Str, watch: fn() -> Survey fail
     show("")
 
     {
-      match commands.parse((line else return).utf8_lossy()) {
+      match commands.parse((try line).utf8_lossy()) {
         :ask(question) => {
           page = ask(edit case, question, watch)
           show(page)
           notes.push(page)
         }
+        :accuse(accusation) => {
+          if accusation.cites_only_what_was_seen(case) { return accusation }
+          fail Mistake.not_observed
+        }
         :notes => show(pages.notes(notes))
         :briefing => show(briefing)
         :help => show(pages.help())
-        :quit => return
+        :quit => return none
         :blank => {}
       }
     } catch Mistake(mistake) {

@@ -56,7 +56,7 @@ fn printed() -> Text { Stdout.out.utf8_lossy() }
 fn play(typed: [u8]) -> Case {
   Stdin.input = copy typed
   var case = report_case([])
-  investigate(edit case, "The briefing", () => survey_showing(report_evidence()))
+  _ = investigate(edit case, "The briefing", () => survey_showing(report_evidence()))
   case
 }
 
@@ -76,4 +76,13 @@ test "the student gets the first five answers, and no more" (asked: List<Questio
   expect case.notebook == asked.first_items(5).map(question => seen(question))
   expect printed().count("Observation ") == min(asked.size, 5)
   expect printed().count(Mistake.no_turns_left.advice) == max(asked.size - 5, 0)
+}
+
+test "an accusation is taken only once it cites what was observed" {
+  Stdin.input = copy "pipes\naccuse courier 1 2\ncpu\naccuse courier 1 2\nwrites\n".bytes
+  var case = report_case([])
+  accusation = investigate(edit case, "", () => survey_showing(report_evidence()))
+  expect accusation == Accusation { accused: :courier, cited: [0, 1] }
+  expect case.notebook.size == 2
+  expect printed().count(Mistake.not_observed.advice) == 1
 }

@@ -29,7 +29,7 @@ spec fn is_excluded(case: Case, cited: [Size], suspect: Suspect) -> Bool {
 }
 
 pub fn grade(case: Case, accusation: Accusation) -> Verdict {
-  require accusation.cites_only_what_was_seen(case)
+  proved require accusation.cites_only_what_was_seen(case)
   claim (result.points == 100)
     == (accusation.accused == case.culprit and every other: Suspect {
       other == case.culprit or is_excluded(case, accusation.cited, other)

@@ -4,6 +4,7 @@ import sockets
 import tasks
 import ./casefile { Unfair }
 import ./casting
+import ./debrief
 import ./family { Died }
 import ./game { Disturbed, NotVerified }
 import ./helper
@@ -29,12 +30,16 @@ fn play(options: Options) {
   allowance = options.turns else (cast.fault.telltales().size + game.spare_turns)
 
   io.write_stdout("Starting the suspects, and checking the evidence...\n\n")
-  family.with_helpers(cast, helpers => {
+  (case, accusation) = family.with_helpers(cast, helpers => {
     (opened, seen) = game.open_case(cast, allowance, () => helpers.watch())
-    var case = opened
-    briefing = pages.briefing(case, seen)
-    game.investigate(edit case, briefing, () => helpers.watch())
+    var ongoing = opened
+    ending = game.investigate(edit ongoing, pages.briefing(opened, seen), () => helpers.watch())
+    (ongoing, ending)
   })
+
+  io.write_stdout(debrief.page(case, accusation))
+  io.write_stdout("\nAll the helpers have been stopped.\n")
+  io.write_stdout("To play this case again, use --case {case.fault.name} --seed {seed}\n")
 }
 
 fn play_and_report(options: Options) -> u8 {

@@ -28,6 +28,7 @@ pub fn briefing(case: Case, seen: Survey) -> Text {
 pub fn help() -> Text {
   questions: List<List<Text>> = Question.all.map(question => [question.name, question.wording])
   free_commands: List<List<Text>> = [
+    ["accuse NAME 1 2", "End the case, citing observations by their numbers."],
     ["notes", "Read your observations again."],
     ["case", "Read the complaint again."],
     ["help", "List these commands."],
@@ -39,6 +40,7 @@ pub fn help() -> Text {
     columns(questions),
     "These are free.\n",
     columns(free_commands),
+    "For full credit, the observations that you cite must rule out everyone else.\n",
   ].join("\n")
 }
 
