@@ -1,5 +1,7 @@
 // An open case: the evidence that it was verified with, and the turns that the student has spent.
-import ./mystery { Answer, Fault, Observation, Suspect, is_ruled_out, question_count }
+import ./mystery {
+  Answer, Fault, Observation, Question, Suspect, culprit_shows, is_ruled_out, question_count,
+}
 
 // The answer to every question, in the order of `Question.all`.
 pub type Evidence = [Answer; question_count]
@@ -8,7 +10,8 @@ pub type Case {
   pub readonly fault: Fault,
   pub readonly culprit: Suspect,
   pub readonly allowance: Size,
-  // The telltale observations, as they were when the case opened.
+  // The answers when the case opened, and the telltale ones among them.
+  pub readonly evidence: Evidence,
   pub readonly solution: List<Observation>,
   // The student's observations. Each took one turn.
   pub readonly notebook: List<Observation> = [],
@@ -19,22 +22,27 @@ pub type Case {
   }
   claim @notebook.size <= @allowance
   claim not is_ruled_out(@fault, @notebook, @culprit)
-  // Asking one of the solution's questions gives the solution's answer.
+  claim points_to(@fault, @evidence, @culprit)
+  // So asking one of the solution's questions gives the solution's answer.
   claim every step in @solution {
-    every noted in @notebook {
-      if noted.question == step.question { noted == step }
-    }
+    @fault.is_telltale(step.question) and agrees(@fault, @evidence, step)
   }
-  claim every step in @solution {
-    @fault.is_telltale(step.question) and every other in @solution {
-      if other.question == step.question { other == step }
-    }
-  }
+  claim every noted in @notebook { agrees(@fault, @evidence, noted) }
 
 pub type Unfair = inconclusive | too_few_turns(Size)
 
-fn solution_from(fault: Fault, evidence: Evidence) -> List<Observation> {
-  fault.telltales().map(question => Observation { question, answer: evidence[Int(question)] })
+fn observation_in(evidence: Evidence, question: Question) -> Observation {
+  Observation { question, answer: evidence[Int(question)] }
+}
+
+fn points_to(fault: Fault, evidence: Evidence, culprit: Suspect) -> Bool {
+  Question.all.all(question => not observation_in(evidence, question).rules_out(fault, culprit))
+}
+
+// An answer that can't rule anyone out is free to change.
+fn agrees(fault: Fault, evidence: Evidence, observation: Observation) -> Bool {
+  culprit_shows(fault, observation.question) is none
+    or observation == observation_in(evidence, observation.question)
 }
 
 // Opens a case, if the evidence singles out the culprit within the allowance.
@@ -44,22 +52,22 @@ pub fn Case.open(fault: Fault, culprit: Suspect, evidence: Evidence, allowance: 
       and result.culprit == culprit
       and result.allowance == allowance
       and result.notebook.is_empty()
-      and every step in result.solution { step.answer == evidence[Int(step.question)] }
+      and result.evidence == evidence
   }
 
-  solution = solution_from(fault, evidence)
+  solution = fault.telltales().map(question => observation_in(evidence, question))
   is_conclusive =
     Suspect.all.all(suspect => is_ruled_out(fault, solution, suspect) == (suspect != culprit))
-  if not is_conclusive { fail Unfair.inconclusive }
+  if not is_conclusive or not points_to(fault, evidence, culprit) { fail Unfair.inconclusive }
   if solution.size > allowance { fail Unfair.too_few_turns(solution.size) }
-  Case { fault, culprit, allowance, solution }
+  Case { fault, culprit, allowance, evidence, solution }
 }
 
 pub fn Case.turns_left(self) -> Int { @allowance - @notebook.size }
 
-// False if a telltale question now has another answer than the one that was verified.
+// False if an answer that matters is no longer the one that was verified.
 pub fn Case.agrees_with(self, observation: Observation) -> Bool {
-  not @fault.is_telltale(observation.question) or @solution.has(observation)
+  agrees(@fault, @evidence, observation)
 }
 
 // Spends a turn on an observation.

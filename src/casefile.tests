@@ -1,4 +1,3 @@
-import ./mystery { Question }
 import ./samples { report_case, report_evidence, seen, shown_by }
 
 test "a case opens with its telltale observations as the solution" {
@@ -22,11 +21,21 @@ test "a case doesn't open if an innocent looks just as guilty" {
   expect Case.open(:report, :courier, evidence, 5) fails :inconclusive
 }
 
+test "a case doesn't open if even an implied fact clears the culprit" {
+  var evidence = [shown_by([]); 9]
+  evidence[Int(Question.locks)] = shown_by([:digest])
+  evidence[Int(Question.state)] = shown_by([:digest])
+  expect Case.open(:payroll, :digest, evidence, 5) succeeds
+
+  evidence[Int(Question.cpu)] = shown_by([:digest])
+  expect Case.open(:payroll, :digest, evidence, 5) fails :inconclusive
+}
+
 test "each question costs a turn, even a useless or a repeated one" {
   expect report_case([:pipes, :memory, :pipes]).turns_left() == 2
 }
 
-test "only a telltale answer has to stay as it was" {
+test "only an answer that can rule someone out has to stay as it was" {
   case = report_case([])
   expect case.agrees_with(seen(:cpu))
   expect not case.agrees_with(Observation { question: :cpu, answer: shown_by([:fetcher]) })

@@ -2,7 +2,7 @@
 import json { Json }
 import random
 import ./casefile { Evidence }
-import ./mystery { Fault, Question, Suspect, culprit_shows, question_count, suspect_count }
+import ./mystery { Fault, Question, Suspect, question_count, stated, suspect_count }
 
 // More than this would bury the telltales in noise.
 const max_signs = 3
@@ -43,7 +43,7 @@ pub fn Cast.evidence(self) -> Evidence {
 
 // The telltale questions that would rule out a suspect with these signs.
 fn alibis(fault: Fault, signs: [Question]) -> List<Question> {
-  Question.all.filter(question => culprit_shows(fault, question) == some(not signs.has(question)))
+  Question.all.filter(question => stated(fault, question) == some(not signs.has(question)))
 }
 
 fn is_playable(fault: Fault, signs: [Question]) -> Bool {
@@ -75,7 +75,13 @@ fn add_quirks(edit rng: random.Rng, fault: Fault, edit roles: [Role]) {
   for quirk in Quirk.all {
     if not fault.is_telltale(quirk.resembles) and rng.chance(0.5) { continue }
     takers = Suspect.all.filter(each => not roles[Int(each)].signs.has(quirk.resembles))
-    if rng.choice(takers) is some(taker) { roles[Int(taker)].quirks.push(quirk) }
+
+    // Otherwise the list of open files would clear those who don't have the ledger open.
+    if fault == :payroll and quirk == :opens_ledger {
+      for taker in takers { roles[Int(taker)].quirks.push(quirk) }
+    } else if rng.choice(takers) is some(taker) {
+      roles[Int(taker)].quirks.push(quirk)
+    }
   }
 }
 
@@ -89,7 +95,7 @@ pub fn deal(fault: Fault, seed: Int) -> Cast {
   var rng = random.stream(seed, 1 + Int(fault))
   playable = playable_sign_sets(fault)
 
-  // Each telltale is the only alibi of someone, so the solution needs them all.
+  // Each telltale is the only alibi of someone, so the known solution needs them all.
   var roles = List<Role>()
   for telltale in fault.telltales() {
     roles.push(draw_role(edit rng, playable.filter(signs => alibis(fault, signs) == [telltale])))

@@ -11,12 +11,24 @@ test "every cast makes a case that opens" (fault: Fault, seed: Int) {
   expect Case.open(fault, cast.culprit, cast.evidence(), 3).culprit == cast.culprit
 }
 
-test "no telltale question can be skipped" (fault: Fault, seed: Int) {
+test "the known solution has no step to spare" (fault: Fault, seed: Int) {
   observations = observe_all(deal(fault, seed))
   for skipped in fault.telltales() {
-    rest = observations.filter(observation => observation.question != skipped)
+    rest =
+      observations.filter(each => fault.is_telltale(each.question) and each.question != skipped)
     expect Suspect.all.count(suspect => not is_ruled_out(fault, rest, suspect)) >= 2
   }
+}
+
+test "no one question solves a case" (fault: Fault, seed: Int) {
+  for observation in observe_all(deal(fault, seed)) {
+    expect Suspect.all.count(suspect => not observation.rules_out(fault, suspect)) >= 2
+  }
+}
+
+test "in the payroll's case everyone has the ledger open" (seed: Int) {
+  expect deal(:payroll, seed).roles
+    .all(role => role.signs.has(:locks) or role.quirks.has(:opens_ledger))
 }
 
 test "nobody is guilty of a second fault" (fault: Fault, seed: Int) {

@@ -37,9 +37,11 @@ fn verdict_text(case: Case, accusation: Accusation) -> Text {
 // Says whom an observation rules out, and why.
 fn finding(label: Str, fault: Fault, observation: Observation) -> Text {
   ruled_out = Suspect.all.filter(suspect => observation.rules_out(fault, suspect))
-  reason = match culprit_shows(fault, observation.question) {
-    some(true) => "The culprit is {observation.question.sign}."
-    some(false) => "The culprit isn't {observation.question.sign}."
+  question = observation.question
+  reason = match culprit_shows(fault, question) {
+    some(true) => "The culprit is {question.sign}."
+    some(false) if fault.is_telltale(question) => "The culprit isn't {question.sign}."
+    some(false) => "The culprit isn't {question.sign}, since a stopped process does no work."
     none => "The complaint says nothing about this."
   }
 

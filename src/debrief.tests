@@ -32,3 +32,12 @@ test "each ending names the culprit" {
   expect page(report_case([]), none)
     .starts_with("NO CREDIT: you gave up. It was the courier.\n\nYou made no observations.\n")
 }
+
+test "an implied fact is explained" {
+  busy = Observation { question: :cpu, answer: [false, true, false, false, false, false] }
+  expect finding("1. cpu", :payroll, busy) == """
+      1. cpu rules out backup.
+         The culprit isn't using the CPU, since a stopped process does no work.
+
+    """
+}

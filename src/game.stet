@@ -33,7 +33,8 @@ pub fn open_case<E>(cast: Cast, allowance: Size, watch: fn() -> Survey fails E) 
   fail NotVerified {}
 }
 
-// A telltale answer is no longer the one that was verified, so the case can't be graded fairly.
+// An answer that matters is no longer the one that was verified, so the case can't be graded
+// fairly.
 pub data Disturbed { question: Question }
 
 // Spends a turn on a fresh look at the processes, and returns the answer's page.

@@ -24,7 +24,7 @@ pub type Fault = report | payroll | memory | battery | disk | defunct
 
 // Returns whether the culprit shows a question's sign, or none if the complaint doesn't say.
 // The complaints in story.stet have to state each of these facts.
-pub table culprit_shows(fault: Fault, question: Question) -> Bool? {
+pub table stated(fault: Fault, question: Question) -> Bool? {
   :report  | :pipes            => true
   :report  | :cpu or :writes   => false
   :payroll | :locks or :state  => true
@@ -38,11 +38,20 @@ pub table culprit_shows(fault: Fault, question: Question) -> Bool? {
   _        | _                 => none
 }
 
-pub fn Fault.is_telltale(self, question: Question) -> Bool {
-  culprit_shows(self, question) is not none
+// What follows from the stated facts, because a stopped process does no work.
+table implied(fault: Fault, question: Question) -> Bool? {
+  :payroll                     | :cpu or :memory or :reads or :writes => false
+  :memory or :battery or :disk | :state                               => false
+  _                            | _                                    => none
 }
 
-// The questions that bear on the complaint. Asking them all is the known solution.
+pub fn culprit_shows(fault: Fault, question: Question) -> Bool? {
+  stated(fault, question) else implied(fault, question)
+}
+
+pub fn Fault.is_telltale(self, question: Question) -> Bool { stated(self, question) is not none }
+
+// The questions about the stated facts. Asking them all is the known solution.
 pub fn Fault.telltales(self) -> List<Question> {
   Question.all.filter(question => @is_telltale(question))
 }

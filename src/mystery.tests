@@ -15,7 +15,18 @@ test "one answer rules out different suspects under different complaints" {
   ruled_out = Fault.all.map(fault => Suspect.all.filter(each => writers.rules_out(fault, each)))
   expect ruled_out[Int(Fault.report)] == [:archiver, :backup]
   expect ruled_out[Int(Fault.disk)] == [:courier, :digest, :exporter, :fetcher]
-  expect ruled_out[Int(Fault.payroll)].is_empty()
+  expect ruled_out[Int(Fault.defunct)].is_empty()
+}
+
+test "what's implied is just that nobody is both stopped and working" {
+  fault = each(Fault.all)
+  work = [Question.cpu, :memory, :reads, :writes]
+  is_stopped = stated(fault, :state) == true
+  is_working = work.any(question => stated(fault, question) == true)
+  for question in Question.all {
+    is_impossible = is_stopped and work.has(question) or is_working and question == :state
+    expect implied(fault, question) == if is_impossible { some(false) } else { none }
+  }
 }
 
 test "without observations nobody is ruled out" {

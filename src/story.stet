@@ -3,7 +3,7 @@ import ./mystery { Fault }
 
 pub data Story {
   title: Str,
-  complaint: Str,  // States every fact that `culprit_shows` gives for the fault.
+  complaint: Str,  // States every fact that `mystery.stated` gives for the fault.
   lesson: Str,     // Told once the case is over.
 }
 
