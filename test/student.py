@@ -1,0 +1,82 @@
+"""Drives the built game for the scripts beside this one, and looks at its helpers from outside."""
+import os
+import re
+import subprocess
+import tempfile
+import time
+
+SUSPECTS = ["archiver", "backup", "courier", "digest", "exporter", "fetcher"]
+
+
+def state_of(pid):
+    """Returns the letter that ps shows, or None if there's no such process."""
+    try:
+        with open(f"/proc/{pid}/stat") as stat:
+            return stat.read().rsplit(")", 1)[1].split()[0]
+    except (FileNotFoundError, ProcessLookupError):
+        return None
+
+
+def descendants(pid):
+    found = []
+    for thread in os.listdir(f"/proc/{pid}/task"):
+        with open(f"/proc/{pid}/task/{thread}/children") as children:
+            for child in map(int, children.read().split()):
+                found += [child] + descendants(child)
+    return found
+
+
+def eventually(condition, seconds=20):
+    deadline = time.monotonic() + seconds
+    while not condition():
+        if time.monotonic() > deadline:
+            return False
+        time.sleep(0.02)
+    return True
+
+
+def rows_of(page):
+    """Maps each suspect to the rest of its row in a table."""
+    return dict(re.findall(rf"^  ({'|'.join(SUSPECTS)}) +(.*)$", page, re.M))
+
+
+class Game:
+    def __init__(self, *arguments):
+        self.temp = os.path.abspath(tempfile.mkdtemp(dir="."))
+        self.process = subprocess.Popen(
+            [os.environ["PROGRAM"], *map(str, arguments)],
+            stdin=subprocess.PIPE,
+            stdout=subprocess.PIPE,
+            stderr=subprocess.PIPE,
+            bufsize=0,
+            env={**os.environ, "TMPDIR": self.temp},
+        )
+
+    def read_page(self):
+        """Reads up to the next prompt, or to the end."""
+        page = b""
+        while not page.endswith(b"left] > ") and (more := self.process.stdout.read(65536)):
+            page += more
+        return page.decode()
+
+    def begin(self):
+        self.briefing = self.read_page()
+        assert self.briefing.endswith("left] > "), self.process.stderr.read()
+        self.pids = {name: int(row.split()[0]) for name, row in rows_of(self.briefing).items()}
+        self.helpers = descendants(self.process.pid)
+        assert set(self.pids.values()) <= set(self.helpers) and list(self.pids) == SUSPECTS
+        return self
+
+    def type(self, line):
+        self.process.stdin.write(f"{line}\n".encode())
+
+    def say(self, line):
+        self.type(line)
+        return self.read_page()
+
+    def expect_end(self, exit_code, errors=""):
+        """The game has to end this way, and leave no process and no file behind."""
+        ending = (self.process.wait(60), self.process.stderr.read().decode())
+        assert ending == (exit_code, errors), ending
+        assert [pid for pid in self.helpers if state_of(pid)] == []
+        assert os.listdir(self.temp) == []
