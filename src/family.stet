@@ -128,6 +128,9 @@ fn Family.stop(edit self) {
 // Runs `investigate` while the cast's helpers are alive. If this program is itself killed, Linux
 // kills them too.
 pub fn with_helpers<T: Owned, E>(cast: Cast, investigate: fn(Family) -> T fails E) -> T {
+  claim after Family.launch returned _ { Family.stop called }
+  claim after Family.launch failed _ { Family.stop called }
+
   // The helpers' children come to this process when the helpers die, so that it can collect them.
   if Exec.adopt_orphans() is :failed(cause) { fail error.other("can't adopt orphans: {cause}") }
 
