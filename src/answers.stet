@@ -72,7 +72,7 @@ fn format_of(question: Question) -> Format {
     :cpu => Format {
       headings: ["CPU TIME"],
       alignment: :right,
-      note: "From /proc/PID/stat, {during}. Less than {survey.min_cpu_ms} ms is noise.",
+      note: "From /proc/PID/task/*/schedstat, {during}. Less than {survey.min_cpu_ms} ms is noise.",
     }
     :memory => Format {
       headings: ["BEFORE", "AFTER", "CHANGE"],

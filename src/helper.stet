@@ -14,17 +14,18 @@ import ./casting { Role }
 
 pub const ready_line = "ready"
 
-// A helper does a little work, and then rests for this long.
-const rest = 100ms
-const spin_ns = 15_000_000
-pub const block_bytes = 4096
+// A helper does a little work in each round, and sleeps for the rest of it. Waking more often would
+// make an idle helper look busy, and less often would let a watch fall between two rounds.
+const round = 250ms
+const spin_per_round = 35ms
+pub const block_bytes = 8192
 
 // A deleted file is emptied and begun again at this size.
 const max_trace_bytes = 1 << 20
 
 // A leak is freed and begun again at 3 MiB. Past that the heap may get huge pages, and would then
 // grow in rare jumps that a short watch misses.
-const max_leaked_blocks = 768
+const max_leaked_blocks = 384
 
 const hoard_bytes = 24 << 20
 
@@ -116,9 +117,14 @@ fn Belongings.gather(role: Role) -> Belongings {
   kept
 }
 
-fn spin() {
-  started = Process.read_clock(:thread)
-  while Process.read_clock(:thread) - started < spin_ns {}
+fn read_clock(which: unix.SystemClock) -> Duration {
+  Duration.from_ms(Process.read_clock(which) / 1_000_000)
+}
+
+// On a crowded machine this stops at the end of the round, so that the other work still gets done.
+fn spin(round_end: Duration) {
+  enough = read_clock(:thread) + spin_per_round
+  while read_clock(:thread) < enough and read_clock(:since_boot) < round_end {}
 }
 
 fn Belongings.leak_block(edit self) {
@@ -135,11 +141,14 @@ fn Belongings.write_block(edit self) {
   }
 }
 
-fn Belongings.work(edit self, role: Role) {
-  if role.signs.has(:cpu) { spin() }
+// Does one round's work, and returns how much of the round is left.
+fn Belongings.work(edit self, role: Role) -> Duration {
+  round_end = read_clock(:since_boot) + round
   if role.signs.has(:memory) { @leak_block() }
   if role.signs.has(:writes) { @write_block() }
   if @inbox is some(inbox) { _ = inbox.read_exact(0, block_bytes) }
+  if role.signs.has(:cpu) { spin(round_end) }
+  max(round_end - read_clock(:since_boot), 0s)
 }
 
 fn say_ready() { io.write_stdout("{ready_line}\n") }
@@ -148,9 +157,9 @@ fn play_suspect(role: Role) {
   var kept = Belongings.gather(role)
 
   // The first round touches new pages, which shouldn't be mistaken for growth.
-  kept.work(role)
+  var rest = kept.work(role)
   say_ready()
-  while tasks.sleep(rest) is :woke { kept.work(role) }
+  while tasks.sleep(rest) is :woke { rest = kept.work(role) }
 }
 
 // Finishes once the last writer has closed the pipe.
@@ -166,7 +175,10 @@ fn play_report() {
 fn play_payroll() {
   ledger = io.open_to_write("ledger", create: false)
   say_ready()
-  ledger.lock()
+  while tasks.sleep(round) is :woke {
+    ledger.lock(0s) catch io.Error { reason: :busy, .. } { continue }
+    return
+  }
 }
 
 pub fn run() {

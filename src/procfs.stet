@@ -1,9 +1,6 @@
 // Reads what Linux says about a process in /proc. proc(5) describes the files.
 import io
 
-// /proc/PID/stat counts CPU time in hundredths of a second, whatever the kernel's own tick is.
-const ms_per_tick = 10
-
 pub table Access | wording: Str {
   read_only      | "reading"
   write_only     | "writing"
@@ -32,16 +29,10 @@ pub data Exited { pid: Int }
 // A file doesn't have the fields that we need. fdinfo has had them since Linux 5.14.
 pub data Unreadable { pid: Int, file: Literal }
 
-data Stat { state: Char, cpu_ms: Int }
-
-fn parse_stat(text: Str) -> Stat? {
-  // The name comes before these fields, and may itself have spaces and parentheses.
-  fields = (try text.cut_last(')').1).words().list()
-  [state, ..] = fields else return none
-  user_ticks = try (try fields.get(11)).parse_digits(10)
-  system_ticks = try (try fields.get(12)).parse_digits(10)
-  cpu_ms = try (try user_ticks.checked_add(system_ticks)).checked_mul(ms_per_tick)
-  Stat { state: Char(state[0]), cpu_ms }
+fn parse_state(stat: Str) -> Char? {
+  // The name comes before the state, and may itself have spaces and parentheses.
+  state = try (try stat.cut_last(')').1).words().first()
+  Char(state[0])
 }
 
 // Returns the number in a line such as "rchar: 812" or "Anonymous:   332 kB".
@@ -80,9 +71,9 @@ fn read_if_present(path: Path) -> Text? {
   bytes.utf8_lossy()
 }
 
-fn read_stat(pid: Int) -> Stat? {
+fn read_state(pid: Int) -> Char? {
   text = try read_if_present("/proc/{pid}/stat")
-  parse_stat(text) else fail Unreadable { pid, file: "stat" }
+  parse_state(text) else fail Unreadable { pid, file: "stat" }
 }
 
 fn list_numbers(folder: Path) -> List<Int> {
@@ -99,6 +90,19 @@ fn read_descriptors(pid: Int) -> List<Descriptor> {
   descriptors
 }
 
+// `stat` counts in steps of 10 ms. That's too coarse on a machine that a whole class is using,
+// where a busy process may get little more than that in a second. `schedstat` counts nanoseconds.
+fn read_cpu_ms(pid: Int) -> Int {
+  var total_ms = 0
+  for thread in list_numbers("/proc/{pid}/task") {
+    text = read_if_present("/proc/{pid}/task/{thread}/schedstat") else continue
+    ns = text.cut(' ').0.parse_digits(10) else fail Unreadable { pid, file: "schedstat" }
+    total_ms += ns / 1_000_000
+  }
+
+  total_ms
+}
+
 // Linux lists each child under the thread that started it.
 fn read_children(pid: Int) -> List<Child> {
   var children = List<Child>()
@@ -106,8 +110,8 @@ fn read_children(pid: Int) -> List<Child> {
     listed = read_if_present("/proc/{pid}/task/{thread}/children") else continue
     for word in listed.words() {
       child = word.parse_digits(10) else fail Unreadable { pid, file: "children" }
-      stat = read_stat(child) else continue
-      children.push(Child { pid: child, state: stat.state })
+      state = read_state(child) else continue
+      children.push(Child { pid: child, state })
     }
   }
 
@@ -115,15 +119,15 @@ fn read_children(pid: Int) -> List<Child> {
 }
 
 pub fn snapshot(pid: Int) -> Snapshot {
-  stat = read_stat(pid) else fail Exited { pid }
-  if stat.state is 'Z' | 'X' { fail Exited { pid } }
+  state = read_state(pid) else fail Exited { pid }
+  if state is 'Z' | 'X' { fail Exited { pid } }
 
   // This file counts the pages. The figures in `status` can lag by more than a slow leak adds.
   memory = io.read_text("/proc/{pid}/smaps_rollup")
   traffic = io.read_text("/proc/{pid}/io")
   Snapshot {
-    state: stat.state,
-    cpu_ms: stat.cpu_ms,
+    state,
+    cpu_ms: read_cpu_ms(pid),
     memory_kib: field(memory, "Anonymous") else fail Unreadable { pid, file: "smaps_rollup" },
     read_bytes: field(traffic, "rchar") else fail Unreadable { pid, file: "io" },
     written_bytes: field(traffic, "wchar") else fail Unreadable { pid, file: "io" },

@@ -20,6 +20,8 @@ fn sample_proc() -> FakeDisk {
     ("70/io", "rchar: 7587\nwchar: 5548\nread_bytes: 0\nwrite_bytes: 8192\n"),
     ("70/fdinfo/10", locked_fdinfo),
     ("70/fdinfo/9", "pos:\t0\nflags:\t02104001\nmnt_id:\t20\nino:\t4848\n"),
+    ("70/task/70/schedstat", "310990350 70160 6\n"),
+    ("70/task/71/schedstat", "40000000 0 1\n"),
     ("70/task/70/children", ""),
     ("70/task/71/children", "72 73 "),
     ("72/stat", stat_line(72, "exe", "Z")),
@@ -58,8 +60,8 @@ test "an old kernel's fdinfo is reported, and not taken for no files" {
 }
 
 test "a process's name can't pass for its state" (name: Text) {
-  expect parse_stat(stat_line(70, "a) Z ({name}", "T")) == Stat { state: 'T', cpu_ms: 350 }
+  expect parse_state(stat_line(70, "a) Z ({name}", "T")) == 'T'
 }
 
-expect parse_stat(each("", "70 (exe)", "70 (exe) S 1 2 3")) is none
+expect parse_state(each("", "70 (exe)", "70 exe S 1 2 3")) is none
 expect parse_lock(locked_fdinfo.replace("READ", "WRITE")) == :exclusive

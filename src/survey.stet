@@ -5,8 +5,8 @@ import ./procfs { Access, LockKind, Snapshot }
 
 pub const watch_time = 1s
 
-// Less than these in one watch is noise. A helper at work does at least four times as much.
-pub const min_cpu_ms = 30
+// Less than these in one watch is noise. A helper at work does several times as much.
+pub const min_cpu_ms = 10
 pub const min_growth_kib = 10
 pub const min_traffic_kib = 4
 

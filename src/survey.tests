@@ -39,12 +39,12 @@ fn signs_holding(
 
 test "large totals are no sign, and nor is noise" {
   expect signs(idle) == []
-  expect signs(Snapshot { ..idle, cpu_ms: 5020, memory_kib: 90_008 }) == []
+  expect signs(Snapshot { ..idle, cpu_ms: 5009, memory_kib: 90_008 }) == []
   expect signs(Snapshot { ..idle, read_bytes: (1 << 30) + 80, written_bytes: (1 << 30) + 80 }) == []
 }
 
 test "a change during the watch is a sign" {
-  expect signs(Snapshot { ..idle, cpu_ms: 5030 }) == [:cpu]
+  expect signs(Snapshot { ..idle, cpu_ms: 5010 }) == [:cpu]
   expect signs(Snapshot { ..idle, memory_kib: 90_012 }) == [:memory]
   expect signs(Snapshot { ..idle, memory_kib: 80_000 }) == []
   expect signs(Snapshot { ..idle, read_bytes: (1 << 30) + 4096 }) == [:reads]

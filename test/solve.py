@@ -18,7 +18,7 @@ SHOWS = {
     "locks": lambda row: "ledger" in row,
     "files": lambda row: "(deleted)" in row,
     "state": lambda row: "stopped" in row,
-    "cpu": lambda row: amount(row) >= 30,
+    "cpu": lambda row: amount(row) >= 10,
     "memory": lambda row: amount(row) >= 10,
     "reads": lambda row: amount(row) >= 4,
     "writes": lambda row: amount(row) >= 4,
