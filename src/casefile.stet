@@ -45,8 +45,24 @@ fn agrees(fault: Fault, evidence: Evidence, observation: Observation) -> Bool {
     or observation == observation_in(evidence, observation.question)
 }
 
+// No answer clears the culprit, and a telltale one clears each of the others.
+spec fn singles_out(fault: Fault, evidence: Evidence, culprit: Suspect) -> Bool {
+  every suspect: Suspect {
+    if suspect == culprit {
+      every question: Question {
+        not observation_in(evidence, question).rules_out(fault, suspect)
+      }
+    } else {
+      any question in fault.telltales() {
+        observation_in(evidence, question).rules_out(fault, suspect)
+      }
+    }
+  }
+}
+
 // Opens a case, if the evidence singles out the culprit within the allowance.
 pub fn Case.open(fault: Fault, culprit: Suspect, evidence: Evidence, allowance: Size) -> Case {
+  claim succeeds == (singles_out(fault, evidence, culprit) and fault.telltales().size <= allowance)
   claim if succeeds {
     result.fault == fault
       and result.culprit == culprit

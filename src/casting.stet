@@ -33,9 +33,13 @@ pub data Cast {
 
 // The answers that the questions will have if every helper plays its role.
 pub fn Cast.evidence(self) -> Evidence {
+  claim every question: Question, suspect: Suspect {
+    result[Int(question)][Int(suspect)] == @roles[Int(suspect)].signs.has(question)
+  }
+
   var evidence = [[false; suspect_count]; question_count]
-  for position, role in @roles {
-    for sign in role.signs { evidence[Int(sign)][position] = true }
+  for question in Question.all {
+    for position, role in @roles { evidence[Int(question)][position] = role.signs.has(question) }
   }
 
   evidence

@@ -17,13 +17,37 @@ const max_watches = 8
 // The default allowance is the length of the known solution, and this many more.
 pub const spare_turns = 2
 
+// A claim can't name a parameter's calls, so every watch is made through this.
+fn look<E>(watch: fn() -> Survey fails E) -> Survey { watch() }
+
 // The helpers never showed the evidence that was planted.
 pub data NotVerified {}
 
 // Opens the case once a survey shows each helper's planted signs, and no others.
 pub fn open_case<E>(cast: Cast, allowance: Size, watch: fn() -> Survey fails E) -> (Case, Survey) {
+  // The evidence is what the latest watch saw, and that's what was planted.
+  claim if succeeds {
+    last look returned seen
+      and result.1 == seen
+      and result.0.evidence == survey.evidence(seen)
+      and result.0.evidence == cast.evidence()
+  }
+
+  claim if succeeds {
+    result.0.fault == cast.fault
+      and result.0.culprit == cast.culprit
+      and result.0.allowance == allowance
+      and result.0.notebook.is_empty()
+  }
+
+  // It gives up on the helpers only after eight watches, none of which saw what was planted.
+  claim look.calls.size <= 8
+  claim if fails NotVerified(_) {
+    look.calls.size == 8 and every look returned seen { survey.evidence(seen) != cast.evidence() }
+  }
+
   for _ in 0..max_watches {
-    seen = watch()
+    seen = look(watch)
     evidence = survey.evidence(seen)
     if evidence == cast.evidence() {
       return (Case.open(cast.fault, cast.culprit, evidence, allowance), seen)
@@ -50,7 +74,7 @@ fn ask<E>(edit case: Case, question: Question, watch: fn() -> Survey fails E) ->
   if case.turns_left() == 0 { fail Mistake.no_turns_left }
 
   for _ in 0..max_watches {
-    seen = watch()
+    seen = look(watch)
     observation = survey.observe(seen, question)
     if case.agrees_with(observation) {
       case.record(observation)

@@ -11,6 +11,7 @@ import ./helper
 import ./mystery { Fault }
 import ./pages
 import ./procfs { Unreadable }
+import ./survey
 
 // Starts a family of misbehaving processes. Find the culprit before your turns run out.
 data Options {
@@ -23,6 +24,17 @@ Options is cli.Cli { case as "--case" }
 
 // Short enough to write on a blackboard.
 const fresh_seeds = 1_000_000
+
+// A student only gets a case that was planted in the helpers, and then seen there.
+claim before game.investigate(case, _, _) {
+  last family.Family.watch returned seen and case.evidence == survey.evidence(seen)
+}
+
+claim before game.investigate(case, _, _) {
+  last family.Family.launch(_, cast) returned _
+    and case.fault == cast.fault
+    and case.culprit == cast.culprit
+}
 
 fn play(options: Options) {
   seed = options.seed else Random.below(fresh_seeds)

@@ -1,6 +1,6 @@
 // Works out which signs each process shows, from two snapshots taken a moment apart.
 import ./casefile { Evidence }
-import ./mystery { Observation, Question, question_count, suspect_count }
+import ./mystery { Observation, Question, Suspect, question_count, suspect_count }
 import ./procfs { Access, LockKind, Snapshot }
 
 pub const watch_time = 1s
@@ -76,12 +76,19 @@ pub fn Reading.shows(self, question: Question) -> Bool {
 pub type Survey = List<Reading> where it.size >= suspect_count
 
 pub fn observe(survey: Survey, question: Question) -> Observation {
+  claim result.question == question
+  claim every suspect: Suspect {
+    result.answer[Int(suspect)] == survey[Int(suspect)].shows(question)
+  }
+
   var answer = [false; suspect_count]
   for position in 0..suspect_count { answer[position] = survey[position].shows(question) }
   Observation { question, answer }
 }
 
 pub fn evidence(survey: Survey) -> Evidence {
+  claim every question: Question { result[Int(question)] == observe(survey, question).answer }
+
   var answers = [[false; suspect_count]; question_count]
   for question in Question.all { answers[Int(question)] = observe(survey, question).answer }
   answers
