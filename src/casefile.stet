@@ -79,7 +79,22 @@ pub fn Case.open(fault: Fault, culprit: Suspect, evidence: Evidence, allowance: 
   Case { fault, culprit, allowance, evidence, solution }
 }
 
-pub fn Case.turns_left(self) -> Int { @allowance - @notebook.size }
+pub fn Case.turns_left(self) -> Int {
+  claim result >= 0 and result + @notebook.size == @allowance
+
+  @allowance - @notebook.size
+}
+
+// It's the same case, and its notebook has only been added to.
+pub spec fn Case.continues(self, earlier: Case) -> Bool {
+  @fault == earlier.fault
+    and @culprit == earlier.culprit
+    and @allowance == earlier.allowance
+    and @evidence == earlier.evidence
+    and @solution == earlier.solution
+    and @notebook.size >= earlier.notebook.size
+    and @notebook[..earlier.notebook.size] == earlier.notebook
+}
 
 // False if an answer that matters is no longer the one that was verified.
 pub fn Case.agrees_with(self, observation: Observation) -> Bool {

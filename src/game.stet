@@ -69,7 +69,23 @@ fn ask<E>(edit case: Case, question: Question, watch: fn() -> Survey fails E) ->
       and noted.question == question
   }
 
+  claim case.continues(old case)
   claim if fails { case == old case }
+
+  // What's graded and what's shown both come from the latest watch.
+  claim if succeeds {
+    last look returned seen
+      and case.notebook.last() == survey.observe(seen, question)
+      and answers.page(case.notebook.size, question, seen) returned result
+  }
+
+  // A question is refused only when the turns have run out, or eight watches all disagreed.
+  claim (fails Mistake(_)) == ((old case).turns_left() == 0)
+  claim look.calls.size <= 8
+  claim if fails Disturbed(_) {
+    look.calls.size == 8
+      and every look returned seen { not case.agrees_with(survey.observe(seen, question)) }
+  }
 
   if case.turns_left() == 0 { fail Mistake.no_turns_left }
 
@@ -94,6 +110,16 @@ pub fn investigate<E>(
   watch: fn() -> Survey fails E,
 ) -> Accusation? {
   claim if succeeds and result is some(accusation) { accusation.cites_only_what_was_seen(case) }
+
+  // Whatever is typed, all that changes is that each answer adds one observation.
+  claim case.continues(old case)
+  claim case.notebook.size == (old case).notebook.size + answers.page.calls.size
+  claim answers.page.calls.size <= (old case).allowance - (old case).notebook.size
+
+  // A turn is only spent on the question that was just typed.
+  claim before ask(_, question, _) {
+    last commands.parse returned typed and typed == :ask(question)
+  }
 
   var notes = List<Text>()
   show(briefing)

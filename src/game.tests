@@ -78,6 +78,32 @@ test "the student gets the first five answers, and no more" (asked: List<Questio
   expect printed().count(Mistake.no_turns_left.advice) == max(asked.size - 5, 0)
 }
 
+type Line = question(Question) | free(u8)
+
+const free_lines = ["notes", "case", "help", "", "pipez", "cpu reads", "accuse", "accuse backup 6"]
+
+test "each prompt counts the turns left, however questions and free lines are mixed" (
+  lines: List<Line>,
+) {
+  var typed = "", left = 5, expected: List<Text> = ["5"]
+  for line in lines {
+    match line {
+      :question(question) => {
+        typed.add("{question.name}\n")
+        if left > 0 { left -= 1 }
+      }
+      :free(which) => typed.add("{free_lines[Int(which) % free_lines.size]}\n")
+    }
+
+    expected.push("{left}")
+  }
+
+  _ = play(typed)
+  output = printed()
+  prompts = output.lines().filter(line => line.ends_with(" left] > "))
+  expect prompts.map(prompt => "{prompt[1..].cut(' ').0}") == expected
+}
+
 test "an accusation is taken only once it cites what was observed" {
   Stdin.input = copy "pipes\naccuse courier 1 2\ncpu\naccuse courier 1 2\nwrites\n".bytes
   var case = report_case([])

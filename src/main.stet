@@ -7,6 +7,7 @@ import ./casting
 import ./debrief
 import ./family { Died }
 import ./game { Disturbed, NotVerified }
+import ./grading
 import ./helper
 import ./mystery { Fault }
 import ./pages
@@ -34,6 +35,11 @@ claim before game.investigate(case, _, _) {
   last family.Family.launch(_, cast) returned _
     and case.fault == cast.fault
     and case.culprit == cast.culprit
+}
+
+// What's graded is the student's own accusation, on the case as they left it.
+claim before grading.grade(graded, accusation) {
+  any game.investigate(case, _, _) returned ending { graded == case and ending == accusation }
 }
 
 fn play(options: Options) {
