@@ -21,7 +21,8 @@ pub fn Accusation.cites_only_what_was_seen(self, case: Case) -> Bool {
   @cited.all(position => position < case.notebook.size)
 }
 
-// The rule as the spec words it: a cited observation excludes the suspect.
+// The rule as the spec words it: a cited observation excludes the suspect. story.stet proves that
+// `rules_out` means what the complaint says.
 spec fn is_excluded(case: Case, cited: [Size], suspect: Suspect) -> Bool {
   any position in cited {
     case.notebook.get(position) is some(noted) and noted.rules_out(case.fault, suspect)
@@ -43,6 +44,10 @@ pub fn grade(case: Case, accusation: Accusation) -> Verdict {
   // Framing an innocent never pays, and naming the culprit always does.
   claim (result.points > 0) == (accusation.accused == case.culprit)
   claim 0 <= result.points <= 100
+  claim if accusation.accused == case.culprit {
+    result.points
+      == 25 + 15 * Suspect.all.count(other => is_excluded(case, accusation.cited, other))
+  }
 
   // The known solution works: ask its questions in any order, among any others, and cite them.
   claim if accusation.accused == case.culprit and every step in case.solution {

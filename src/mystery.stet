@@ -23,7 +23,7 @@ pub const question_count = 9
 pub type Fault = report | payroll | memory | battery | disk | defunct
 
 // Returns whether the culprit shows a question's sign, or none if the complaint doesn't say.
-// The complaints in story.stet have to state each of these facts.
+// story.stet's proofs and tests hold this table and the next to the complaints' words.
 pub table stated(fault: Fault, question: Question) -> Bool? {
   :report  | :pipes            => true
   :report  | :cpu or :writes   => false

@@ -1,9 +1,10 @@
 // What the student is told about each fault.
-import ./mystery { Fault }
+import ./casefile { Case }
+import ./mystery { Fault, Observation, Question, Suspect }
 
 pub data Story {
   title: Str,
-  complaint: Str,  // States every fact that `mystery.stated` gives for the fault.
+  complaint: Str,  // story.tests says which of its words give each fact.
   lesson: Str,     // Told once the case is over.
 }
 
@@ -81,4 +82,54 @@ pub fn of(fault: Fault) -> Story {
         """,
     }
   }
+}
+
+// What each complaint says of its culprit, who shows just these signs. This is written from the
+// words above, as a check on the tables in mystery.stet, so it mustn't use them.
+spec fn fits_complaint(fault: Fault, signs: [Question]) -> Bool {
+  match fault {
+    :report => signs.has(:pipes) and not (signs.has(:writes) or signs.has(:cpu))
+    :payroll => signs.has(:state) and signs.has(:locks)
+    :memory => signs.has(:memory) and not signs.has(:reads)
+    :battery => signs.has(:cpu) and not (signs.has(:reads) or signs.has(:writes))
+    :disk => signs.has(:writes) and signs.has(:files)
+    :defunct => signs.has(:children) and not signs.has(:state)
+  }
+}
+
+// Beyond the complaint, a student only has to know that a stopped process does no work.
+spec fn could_be_culprit(fault: Fault, signs: [Question]) -> Bool {
+  is_working = signs.has(:cpu) or signs.has(:memory) or signs.has(:reads) or signs.has(:writes)
+  fits_complaint(fault, signs) and not (signs.has(:state) and is_working)
+}
+
+// An observation rules a suspect out exactly when no process with that answer could be the culprit.
+pub proof fn ruling_out_follows_the_complaint(fault: Fault, noted: Observation, suspect: Suspect) {
+  claim noted.rules_out(fault, suspect) == not any signs: List<Question> {
+    could_be_culprit(fault, signs) and signs.has(noted.question) == noted.answer[Int(suspect)]
+  }
+
+  // If it doesn't, then this process could be.
+  least: [Question] = match fault {
+    :report => [:pipes]
+    :payroll => [:state, :locks]
+    :memory => [:memory]
+    :battery => [:cpu]
+    :disk => [:writes, :files]
+    :defunct => [:children]
+  }
+
+  example = if noted.answer[Int(suspect)] { least + [noted.question] } else { least }
+  prove if not noted.rules_out(fault, suspect) {
+    could_be_culprit(fault, example) and example.has(noted.question) == noted.answer[Int(suspect)]
+  }
+}
+
+// So a student who finds a suspect that fits the complaint is never told that it was someone else.
+pub proof fn only_the_culprit_fits_the_complaint(case: Case, suspect: Suspect, signs: [Question]) {
+  require every question: Question {
+    signs.has(question) == case.evidence[Int(question)][Int(suspect)]
+  }
+
+  claim fits_complaint(case.fault, signs) == (suspect == case.culprit)
 }
