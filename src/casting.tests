@@ -44,6 +44,11 @@ test "several innocents are odd" (fault: Fault, seed: Int) {
     >= 3
 }
 
+test "nobody both hoards and leaks, which would pass the cap on memory" (fault: Fault, seed: Int) {
+  expect not deal(fault, seed).roles
+    .any(role => role.signs.has(:memory) and role.quirks.has(:hoards_memory))
+}
+
 test "a seed repeats its case" (seed: Int) {
   expect deal(draw_fault(seed), seed) == deal(draw_fault(seed), seed)
 }

@@ -78,6 +78,9 @@ type Belongings {
   hoard: List<u8> = [],
   leaked: List<List<u8>> = [],
 }
+  claim @hoard.size <= 24 << 20
+  claim @leaked.sum(each => each.size) <= 3 << 20
+  claim @leaked.sum(each => each.size) == @leaked.size * block_bytes
 
 fn Belongings.gather(role: Role) -> Belongings {
   var kept = Belongings {}
@@ -136,8 +139,13 @@ fn Belongings.write_block(edit self) {
   if @report_pipe is some(pipe) { pipe.add(block()) }
   if @results is some(file) { file.write_at(0, block()) }
   if @deleted_trace is some(file) {
-    if file.size() >= max_trace_bytes { file.resize(0) }
-    file.add(block())
+    var end = file.size()
+    if end + block_bytes > max_trace_bytes {
+      file.resize(0)
+      end = 0
+    }
+
+    file.write_at(end, block())
   }
 }
 
@@ -182,6 +190,21 @@ fn play_payroll() {
 }
 
 pub fn run() {
+  // Nothing that a helper does takes a file past 1 MiB.
+  claim before io.File.write_at(_, at, bytes) { at + bytes.size <= 1 << 20 }
+  claim before io.File.resize(_, size) { size == 0 }
+  claim never uses files except [
+    files.read,
+    io.File.write_at,
+    io.File.resize,
+    io.File.lock,
+    io.open_to_write,
+    io.create_new,
+    io.remove,
+    Exec.open_stream,
+    exec.start,
+  ]
+
   orders = io.read_stdin_line(system.no_limit) else return
   match json.decode<Job>(orders) {
     :suspect(role) => play_suspect(role)

@@ -17,6 +17,16 @@ def state_of(pid):
         return None
 
 
+def memory_kib(pid):
+    with open(f"/proc/{pid}/status") as status:
+        return next(int(line.split()[1]) for line in status if line.startswith("RssAnon:"))
+
+
+def cpu_seconds(pid):
+    with open(f"/proc/{pid}/stat") as stat:
+        return sum(map(int, stat.read().rsplit(")", 1)[1].split()[11:13])) / 100
+
+
 def descendants(pid):
     found = []
     for thread in os.listdir(f"/proc/{pid}/task"):
