@@ -5,35 +5,7 @@ import sys
 from concurrent.futures import ThreadPoolExecutor
 
 sys.dont_write_bytecode = True
-from student import SUSPECTS, Game, rows_of, state_of
-
-
-def amount(row):
-    return int(row.split()[-2].replace(",", ""))
-
-
-# How a student reads a suspect's row in each answer.
-SHOWS = {
-    "pipes": lambda row: "report.pipe for writing" in row,
-    "locks": lambda row: "ledger" in row,
-    "files": lambda row: "(deleted)" in row,
-    "state": lambda row: "stopped" in row,
-    "cpu": lambda row: amount(row) >= 10,
-    "memory": lambda row: amount(row) >= 10,
-    "reads": lambda row: amount(row) >= 4,
-    "writes": lambda row: amount(row) >= 4,
-    "children": lambda row: "zombie" in row,
-}
-
-# What each complaint says about its culprit.
-COMPLAINTS = {
-    "report": {"pipes": True, "writes": False, "cpu": False},
-    "payroll": {"locks": True, "state": True},
-    "memory": {"memory": True, "reads": False},
-    "battery": {"cpu": True, "reads": False, "writes": False},
-    "disk": {"files": True, "writes": True},
-    "defunct": {"children": True, "state": False},
-}
+from student import COMPLAINTS, SHOWS, SUSPECTS, Game, rows_of, state_of
 
 
 def descriptors(pid):

@@ -50,6 +50,34 @@ def rows_of(page):
     return dict(re.findall(rf"^  ({'|'.join(SUSPECTS)}) +(.*)$", page, re.M))
 
 
+def amount(row):
+    return int(row.split()[-2].replace(",", ""))
+
+
+# How a student reads a suspect's row in each answer.
+SHOWS = {
+    "pipes": lambda row: "report.pipe for writing" in row,
+    "locks": lambda row: "ledger" in row,
+    "files": lambda row: "(deleted)" in row,
+    "state": lambda row: "stopped" in row,
+    "cpu": lambda row: amount(row) >= 10,
+    "memory": lambda row: amount(row) >= 10,
+    "reads": lambda row: amount(row) >= 4,
+    "writes": lambda row: amount(row) >= 4,
+    "children": lambda row: "zombie" in row,
+}
+
+# What each complaint says about its culprit.
+COMPLAINTS = {
+    "report": {"pipes": True, "writes": False, "cpu": False},
+    "payroll": {"locks": True, "state": True},
+    "memory": {"memory": True, "reads": False},
+    "battery": {"cpu": True, "reads": False, "writes": False},
+    "disk": {"files": True, "writes": True},
+    "defunct": {"children": True, "state": False},
+}
+
+
 class Game:
     def __init__(self, *arguments):
         self.temp = os.path.abspath(tempfile.mkdtemp(dir="."))
