@@ -3,7 +3,7 @@
 ## Open questions about the spec
 - **What does "rule out" mean?** Each complaint states two or three facts about the culprit, such as "it holds the pipe" and "it isn't sending". An observation rules out a suspect whose answer contradicts one of them, directly or because a stopped process does no work. Any other question rules out nobody.
 - **What's less than full credit worth?** The right name earns 25 points, and each other suspect that the cited observations rule out earns 15 more, up to 100. The wrong name earns 0. Citing a useless observation costs nothing.
-- **What if someone tampers with a helper during a case?** If a helper dies, or an answer that can rule someone out is no longer the verified one, the case ends unscored. Grading it could be unfair.
+- **What if someone tampers with a helper during a case?** If a question finds that a helper has died, or its answer can rule someone out and is no longer the verified one, the case ends unscored. Grading it could be unfair. Only a question looks at the helpers, so if one dies after your last answer, even the culprit, your accusation is graded as usual. Every observation that you made was sound.
 
 ## Rules that must always hold
 1. I'm never given a case whose telltale evidence wasn't seen in the running processes first.

@@ -112,3 +112,15 @@ test "an accusation is taken only once it cites what was observed" {
   expect case.notebook.size == 2
   expect printed().count(Mistake.not_observed.advice) == 1
 }
+
+test "after the last answer nothing looks at the helpers, so tampering can't void the case" {
+  Stdin.input = copy "pipes\nnotes\ncase\naccuse courier 1 2 3\n".bytes
+  var case = report_case([:pipes, :cpu, :writes, :state, :locks]), watches = 0
+  accusation = investigate(edit case, "", () => {
+    watches += 1
+    tampered_survey()
+  })
+
+  expect watches == 0
+  expect accusation is some(made) and grading.grade(case, made).points == 100
+}

@@ -21,6 +21,19 @@ def crowded_game():
     return game
 
 
+def kill(game, name):
+    os.kill(game.pids[name], signal.SIGKILL)
+    assert eventually(lambda: state_of(game.pids[name]) == "Z")
+
+
+def solved_game_with_dead_culprit():
+    game = Game("--case", "report", "--seed", 3).begin()
+    for question in ["pipes", "cpu", "writes"]:
+        assert "Observation" in game.say(question)
+    kill(game, "exporter")
+    return game
+
+
 for line in ["quit", "accuse backup guess"]:
     game = crowded_game()
     assert "All the helpers have been stopped." in game.say(line)
@@ -65,10 +78,20 @@ assert eventually(lambda: all(state_of(pid) in (None, "Z") for pid in game.helpe
 
 # A student kills a suspect from another terminal.
 game = crowded_game()
-os.kill(game.pids["digest"], signal.SIGKILL)
-assert eventually(lambda: state_of(game.pids["digest"]) == "Z")
+kill(game, "digest")
 assert "Observation" not in game.say("state")
 game.expect_end(1, "detective: the digest has died, so the case is void\n")
+
+# A student kills the culprit after the last answer. Every observation was sound, so it's graded.
+game = solved_game_with_dead_culprit()
+assert game.say("notes").count("Observation") == 3
+assert "FULL CREDIT: 100 of 100 points" in game.say("accuse exporter 1 2 3")
+game.expect_end(0)
+
+# But one more question voids that case, even a question that has no bearing on it.
+game = solved_game_with_dead_culprit()
+assert game.say("locks") == "\n"
+game.expect_end(1, "detective: the exporter has died, so the case is void\n")
 
 # A student resumes the suspended ones.
 game = crowded_game()
