@@ -36,8 +36,13 @@ fn make_props(folder: Path) {
   for name in ["report.pipe", "spool.pipe"] { file_details.make_pipe("{folder}/{name}", 0o600) }
 }
 
+spec fn started_count() -> Int { helper.start.calls.count(call => call.result is not none) }
+
 // Starts a helper, and waits until it has taken up its job.
 fn Family.add(edit self, name: Str, job: Job) {
+  // Even one that never gets ready is a member, and so will be stopped.
+  claim @members.size == (old self).members.size + started_count()
+
   options = exec.Start {
     input: :socket_pair,
     output: :socket_pair,
@@ -64,6 +69,8 @@ fn Family.add(edit self, name: Str, job: Job) {
 }
 
 fn Family.launch(edit self, cast: Cast) {
+  claim @members.size == (old self).members.size + started_count()
+
   make_props(@folder)
 
   // Until everyone is in place, these keep the victims from finishing, and let a helper open
@@ -72,6 +79,8 @@ fn Family.launch(edit self, cast: Cast) {
   _ledger = io.lock("{@folder}/ledger", shared: true)
 
   for position, role in cast.roles {
+    invariant @members.size == (old self).members.size + started_count()
+
     @add(Suspect.all[position].name, :suspect(role))
     if role.signs.has(:state)
         and Exec.signal(@members[position].child, :stop, false) is :failed(cause) {
@@ -114,14 +123,35 @@ pub fn Family.watch(self) -> Survey {
   readings
 }
 
+// Returns whether they have all gone.
+fn Family.kill_members(self) -> Bool {
+  claim every member in @members { exec.stop(member.child, :kill) called }
+  claim exec.stop.calls.size == @members.size
+  claim result == (exec.stop never returned :timed_out)
+
+  var have_gone = true
+  for member in @members {
+    invariant have_gone == (exec.stop never returned :timed_out)
+
+    if exec.stop(member.child, :kill, patience) is :timed_out { have_gone = false }
+  }
+
+  have_gone
+}
+
 // Kills the members and their children, and waits until they're gone, even after Ctrl-C.
 fn Family.stop(edit self) {
+  claim exec.stop.calls.size == @members.size
+  claim if succeeds {
+    Family.kill_members returned true and exec.stop_adopted returned _
+  }
+
   tasks.uncanceled(patience, () => {
-    endings = @members.map(member => exec.stop(member.child, :kill, patience))
+    have_gone = @kill_members()
     exec.stop_adopted(:kill, 0s)
     while Exec.reap() is :exited(_, _) | :killed(_, _) {}
 
-    if endings.has(:timed_out) { fail error.other("a helper was killed, but hasn't gone yet") }
+    if not have_gone { fail error.other("a helper was killed, but hasn't gone yet") }
   })
 }
 
@@ -130,6 +160,10 @@ fn Family.stop(edit self) {
 pub fn with_helpers<T: Owned, E>(cast: Cast, investigate: fn(Family) -> T fails E) -> T {
   claim after Family.launch returned _ { Family.stop called }
   claim after Family.launch failed _ { Family.stop called }
+
+  // Every helper that was started is killed, and a case only ends well once they have all gone.
+  claim exec.stop.calls.size == started_count()
+  claim if succeeds { Family.stop returned _ }
 
   // The helpers' children come to this process when the helpers die, so that it can collect them.
   if Exec.adopt_orphans() is :failed(cause) { fail error.other("can't adopt orphans: {cause}") }

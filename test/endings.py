@@ -1,6 +1,7 @@
 #!/usr/bin/env python3
 """However a case ends, its helpers are gone."""
 import os
+import resource
 import signal
 import sys
 import time
@@ -9,8 +10,11 @@ sys.dont_write_bytecode = True
 from student import Game, descendants, eventually, state_of
 
 # The game would inherit these as ignored if this script were run in the background, or by nohup.
-for inherited in [signal.SIGINT, signal.SIGHUP]:
+for inherited in [signal.SIGINT, signal.SIGHUP, signal.SIGQUIT]:
     signal.signal(inherited, signal.SIG_DFL)
+
+# SIGQUIT would otherwise leave a core file.
+resource.setrlimit(resource.RLIMIT_CORE, (0, 0))
 
 
 def crowded_game():
@@ -18,6 +22,8 @@ def crowded_game():
     game = Game("--case", "defunct", "--seed", 1).begin()
     states = [state_of(pid) for pid in game.helpers]
     assert "T" in states and "Z" in states and len(states) - states.count("Z") > 6, states
+    [folder] = os.scandir(game.temp)
+    assert folder.stat().st_mode & 0o777 == 0o700
     return game
 
 
@@ -44,9 +50,10 @@ game.process.stdin.close()
 assert "you gave up" in game.read_page()
 game.expect_end(0)
 
-for sent in [signal.SIGINT, signal.SIGTERM, signal.SIGHUP]:
+for sent in [signal.SIGINT, signal.SIGTERM, signal.SIGHUP, signal.SIGQUIT]:
     game = crowded_game()
     game.process.send_signal(sent)
+    assert game.read_page() == ""
     game.expect_end(-sent)
 
 # Ctrl-C in the middle of a question.
