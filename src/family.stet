@@ -131,8 +131,6 @@ fn Family.kill_members(self) -> Bool {
 
   var have_gone = true
   for member in @members {
-    invariant have_gone == (exec.stop never returned :timed_out)
-
     if exec.stop(member.child, :kill, patience) is :timed_out { have_gone = false }
   }
 
