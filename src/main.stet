@@ -35,6 +35,7 @@ claim before game.investigate(case, _, _) {
   last family.Family.launch(_, cast) returned _
     and case.fault == cast.fault
     and case.culprit == cast.culprit
+    and case.evidence == cast.evidence()
 }
 
 // What's graded is the student's own accusation, on the case as they left it.
