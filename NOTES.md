@@ -19,7 +19,7 @@
 - A question watches the processes for one second. If what it sees doesn't match the verified evidence, it watches again, up to eight times in all, for the same one turn.
 - An accusation is final, so one that cites nothing has to be typed as `accuse NAME guess`. You can still read your notes and accuse when you have no turns left.
 - Quitting, or the end of the input, earns no credit and shows the solution. Ctrl-C shows nothing.
-- The seed is shown only after the case, so that it can't be used to look up the answer first.
+- The seed is shown only after the case, so that it can't be used to look up the answer first. That line gives the case and the seed, and leaves out any `--turns`.
 - An innocent that's sending, or holds a lock, keeps that up until the case ends, so that the evidence holds still. The complaints say that it would finish in time.
 - A helper uses at most about a seventh of a core and 25 MiB of memory. A leak starts over at 3 MiB, and a deleted file at 1 MiB. There's no time limit on a case.
 - The helpers' files are in a private folder under $TMPDIR or /tmp. It's removed at the end, unless the game is killed outright.
