@@ -11,6 +11,7 @@ import system
 import tasks
 import unix { Process }
 import ./casting { Role }
+import ./leak { Leak }
 
 pub const ready_line = "ready"
 
@@ -22,10 +23,6 @@ pub const block_bytes = 8192
 
 // A deleted file is emptied and begun again at this size.
 const max_trace_bytes = 1 << 20
-
-// A leak is freed and begun again at 3 MiB. Past that the heap may get huge pages, and would then
-// grow in rare jumps that a short watch misses.
-const max_leaked_blocks = 384
 
 const hoard_bytes = 24 << 20
 
@@ -76,11 +73,9 @@ type Belongings {
   pipes: List<net.Conn> = [],
   children: List<exec.Child> = [],
   hoard: List<u8> = [],
-  leaked: List<List<u8>> = [],
+  leak: Leak = Leak.new(),
 }
   claim @hoard.size <= 24 << 20
-  claim @leaked.sum(each => each.size) <= 3 << 20
-  claim @leaked.sum(each => each.size) == @leaked.size * block_bytes
 
 fn Belongings.gather(role: Role) -> Belongings {
   var kept = Belongings {}
@@ -130,11 +125,6 @@ fn spin(round_end: Duration) {
   while read_clock(:thread) < enough and read_clock(:since_boot) < round_end {}
 }
 
-fn Belongings.leak_block(edit self) {
-  if @leaked.size == max_leaked_blocks { @leaked.clear() }
-  @leaked.push(block())
-}
-
 fn Belongings.write_block(edit self) {
   if @report_pipe is some(pipe) { pipe.add(block()) }
   if @results is some(file) { file.write_at(0, block()) }
@@ -152,7 +142,7 @@ fn Belongings.write_block(edit self) {
 // Does one round's work, and returns how much of the round is left.
 fn Belongings.work(edit self, role: Role) -> Duration {
   round_end = read_clock(:since_boot) + round
-  if role.signs.has(:memory) { @leak_block() }
+  if role.signs.has(:memory) { @leak.grow() }
   if role.signs.has(:writes) { @write_block() }
   if @inbox is some(inbox) { _ = inbox.read_exact(0, block_bytes) }
   if role.signs.has(:cpu) { spin(round_end) }

@@ -38,7 +38,7 @@ test "a leak grows in every round, and starts over at 3 MiB" {
   for _ in 0..3 {
     for kib in 8..=3072 by 8 {
       _ = kept.work(role)
-      expect kept.leaked.sum(each => each.size) == kib << 10
+      expect kept.leak.size() == kib << 10
     }
   }
 }
