@@ -21,6 +21,6 @@
 - Quitting, or the end of the input, earns no credit and shows the solution. Ctrl-C shows nothing.
 - The seed is shown only after the case, so that it can't be used to look up the answer first. That line gives the case and the seed, and leaves out any `--turns`.
 - An innocent that's sending, or holds a lock, keeps that up until the case ends, so that the evidence holds still. The complaints say that it would finish in time.
-- A helper uses at most about a seventh of a core and 25 MiB of memory. A leak starts over at 3 MiB, and a deleted file at 1 MiB. There's no time limit on a case.
+- A helper uses at most about a seventh of a core and 25 MiB of memory. A leak starts over at 2 MiB, and a deleted file at 1 MiB. There's no time limit on a case.
 - The helpers' files are in a private folder under $TMPDIR or /tmp. It's removed at the end, unless the game is killed outright.
 - The exit code is 0 for a case that was played to its end, whatever the score, 1 for one that couldn't open or was void, and 2 for a wrong option or too few `--turns`.

@@ -32,11 +32,11 @@ fn case_folder() -> FakeDisk {
 with Fs, Disk, FileInfo, FileControl = case_folder(), Stdout = FakeStdout.new()
 with Process = FakeProcessor {}
 
-test "a leak grows in every round, and starts over at 3 MiB" {
+test "a leak grows in every round, and starts over at 2 MiB" {
   role = Role { signs: [:memory] }
   var kept = Belongings.gather(role)
   for _ in 0..3 {
-    for kib in 8..=3072 by 8 {
+    for kib in 8..=2048 by 8 {
       _ = kept.work(role)
       expect kept.leak.size() == kib << 10
     }

@@ -1,20 +1,23 @@
-// A memory leak that's bounded, because it starts over.
+// A memory leak that's bounded because it starts over, and whose growth always shows in /proc.
 
-const block_bytes = 8192
+const step_bytes = 8192
 
-// Past 3 MiB the heap may get huge pages, and would then grow in rare jumps that a short watch
-// misses.
-const max_blocks = 384
+// Past this the heap uses huge pages, which come in rare jumps that a short watch misses.
+const max_bytes = 2 << 20
 
-pub type Leak { blocks: List<List<u8>> = [] }
-  claim @blocks.sum(each => each.size) <= 3 << 20
-  claim @blocks.sum(each => each.size) == @blocks.size * block_bytes
+// The heap keeps smaller blocks for some seconds after they're freed, and a leak that reused their
+// pages wouldn't grow. One this large goes straight back to Linux. Untouched room takes no memory.
+const room_bytes = 64 << 20
+
+pub type Leak { bytes: List<u8> = [] }
+  claim @bytes.size <= 2 << 20
 
 pub fn Leak.new() -> Leak { Leak {} }
 
-pub fn Leak.size(self) -> Int { @blocks.sum(each => each.size) }
+pub fn Leak.size(self) -> Int { @bytes.size }
 
 pub fn Leak.grow(edit self) {
-  if @blocks.size == max_blocks { @blocks.clear() }
-  @blocks.push(List.filled(block_bytes, u8('.')))
+  if @bytes.size + step_bytes > max_bytes { @bytes = [] }
+  if @bytes.is_empty() { @bytes.reserve(room_bytes) }
+  @bytes.grow_by(step_bytes, u8('.'))
 }

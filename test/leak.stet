@@ -25,7 +25,7 @@ fn main() {
     if leak.size() < held { restarts += 1 }
     unlucky = if after - before < survey.min_growth_kib { unlucky + 1 } else { 0 }
     if unlucky > max_unlucky_watches { fail error.other("the leak is stuck at {after} KiB") }
-    if after - at_start > 4 << 10 {
+    if after - at_start > 3 << 10 {
       fail error.other("the leak has taken {after - at_start} KiB")
     }
   }
