@@ -44,6 +44,13 @@ claim before grading.grade(graded, accusation) {
 }
 
 fn play(options: Options) {
+  // A case that's played to its end gets its debrief, whatever else goes wrong.
+  claim after game.investigate(case, _, _) returned ending {
+    any debrief.page(graded, accusation) returned page {
+      graded == case and accusation == ending and io.write_stdout(page.bytes) called
+    }
+  }
+
   seed = options.seed else Random.below(fresh_seeds)
   cast = casting.deal(options.case else casting.draw_fault(seed), seed)
   allowance = options.turns else (cast.fault.telltales().size + game.spare_turns)
