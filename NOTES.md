@@ -22,5 +22,6 @@
 - The seed is shown only after the case, so that it can't be used to look up the answer first. That line gives the case and the seed, and leaves out any `--turns`.
 - An innocent that's sending, or holds a lock, keeps that up until the case ends, so that the evidence holds still. The complaints say that it would finish in time.
 - A helper uses at most about a seventh of a core and 25 MiB of memory. A leak starts over at 2 MiB, and a deleted file at 1 MiB. There's no time limit on a case.
+- The debrief is printed just before the helpers are stopped. A helper that a debugger holds is killed like the rest, and stays a zombie until the debugger lets go.
 - The helpers' files are in a private folder under $TMPDIR or /tmp. It's removed at the end, unless the game is killed outright.
-- The exit code is 0 for a case that was played to its end, whatever the score, 1 for one that couldn't open or was void, and 2 for a wrong option or too few `--turns`.
+- The exit code is 0 for a case that was played to its end, whatever the score, 1 for one that couldn't open, was void or had a helper still alive 20 seconds after the kill, and 2 for a wrong option or too few `--turns`.

@@ -123,15 +123,29 @@ pub fn Family.watch(self) -> Survey {
   readings
 }
 
-// Returns whether they have all gone.
+// Returns false if this task's time runs out first.
+fn Member.wait_for_death(self) -> Bool {
+  claim if result { last procfs.has_exited(pid) returned true and pid == @pid }
+
+  loop {
+    if procfs.has_exited(@pid) catch _ { return false } { return true }
+    if tasks.sleep(50ms) is not :woke { return false }
+  }
+}
+
+// Returns whether they are all dead. One that a debugger holds can't be collected, so its death
+// shows only in /proc.
 fn Family.kill_members(self) -> Bool {
   claim every member in @members { exec.stop(member.child, :kill) called }
   claim exec.stop.calls.size == @members.size
-  claim result == (exec.stop never returned :timed_out)
+  claim Member.wait_for_death.calls.size == exec.stop.calls.count(call => call.result == :timed_out)
+  claim result == (Member.wait_for_death never returned false)
 
   var have_gone = true
   for member in @members {
-    if exec.stop(member.child, :kill, patience) is :timed_out { have_gone = false }
+    if exec.stop(member.child, :kill, 0s) is :timed_out and not member.wait_for_death() {
+      have_gone = false
+    }
   }
 
   have_gone

@@ -56,16 +56,15 @@ fn play(options: Options) {
   allowance = options.turns else (cast.fault.telltales().size + game.spare_turns)
 
   io.write_stdout("Starting the suspects, and checking the evidence...\n\n")
-  (case, accusation) = family.with_helpers(cast, helpers => {
+  family.with_helpers(cast, helpers => {
     (opened, seen) = game.open_case(cast, allowance, () => helpers.watch())
-    var ongoing = opened
-    ending = game.investigate(edit ongoing, pages.briefing(opened, seen), () => helpers.watch())
-    (ongoing, ending)
+    var case = copy opened
+    accusation = game.investigate(edit case, pages.briefing(opened, seen), () => helpers.watch())
+    io.write_stdout(debrief.page(case, accusation))
   })
 
-  io.write_stdout(debrief.page(case, accusation))
   io.write_stdout("\nAll the helpers have been stopped.\n")
-  io.write_stdout("To play this case again, use --case {case.fault.name} --seed {seed}\n")
+  io.write_stdout("To play this case again, use --case {cast.fault.name} --seed {seed}\n")
 }
 
 fn play_and_report(options: Options) -> u8 {

@@ -118,9 +118,16 @@ fn read_children(pid: Int) -> List<Child> {
   children
 }
 
+// Returns none if the process has exited, whether or not it has been collected.
+fn living_state(pid: Int) -> Char? {
+  state = try read_state(pid)
+  if state is 'Z' | 'X' { none } else { state }
+}
+
+pub fn has_exited(pid: Int) -> Bool { living_state(pid) is none }
+
 pub fn snapshot(pid: Int) -> Snapshot {
-  state = read_state(pid) else fail Exited { pid }
-  if state is 'Z' | 'X' { fail Exited { pid } }
+  state = living_state(pid) else fail Exited { pid }
 
   // This file counts the pages. The figures in `status` can lag by more than a slow leak adds.
   memory = io.read_text("/proc/{pid}/smaps_rollup")
