@@ -17,6 +17,7 @@
 ## Other rules
 - Asking a question again takes a fresh look, and costs another turn.
 - A question watches the processes for one second. If what it sees doesn't match the verified evidence, it watches again, up to eight times in all, for the same one turn.
+- A crowded machine can stretch that second to two. A watch that takes longer, as after Ctrl-Z, is thrown away and begun again. After eight of those in a row, the case ends unscored.
 - An accusation is final, so one that cites nothing has to be typed as `accuse NAME guess`. You can still read your notes and accuse when you have no turns left.
 - Quitting, or the end of the input, earns no credit and shows the solution. Ctrl-C shows nothing.
 - The seed is shown only after the case, so that it can't be used to look up the answer first. That line gives the case and the seed, and leaves out any `--turns`.

@@ -15,6 +15,7 @@ import ./survey { Prop, Reading, Survey }
 
 // Generous, since a whole class may be starting cases on one machine.
 const patience = 20s
+const max_late_watches = 8
 
 type Member { name: Text, pid: Int, child: exec.Child }
 
@@ -107,13 +108,16 @@ fn Member.snapshot(self) -> procfs.Snapshot {
   procfs.snapshot(@pid) catch procfs.Exited(_) { fail Died { name: @name } }
 }
 
-// Reads every member's /proc files twice, a moment apart. A member isn't waited for until the case
-// ends, so its process ID can't have passed to a stranger.
-pub fn Family.watch(self) -> Survey {
+// Reads every member's /proc files twice, a moment apart. Returns none if that took too long.
+// A member isn't waited for until the case ends, so its process ID can't have passed to a stranger.
+fn Family.try_watch(self) -> Survey? {
+  started = Clock.monotonic()
   before = @members.map(member => member.snapshot())
   if tasks.sleep(survey.watch_time) is not :woke { fail error.other("interrupted") }
 
   after = @members.map(member => member.snapshot())
+  if Clock.monotonic() - started > survey.max_watch_time { return none }
+
   props = list_props(@folder)
   var readings = List<Reading>()
   for at, member in @members {
@@ -121,6 +125,15 @@ pub fn Family.watch(self) -> Survey {
   }
 
   readings
+}
+
+// The helpers carry on while the game is held up, as by Ctrl-Z, so a late watch is begun again.
+pub fn Family.watch(self) -> Survey {
+  for _ in 0..max_late_watches {
+    if @try_watch() is some(seen) { return seen }
+  }
+
+  fail error.other("this machine is too busy to watch the helpers")
 }
 
 // Returns false if this task's time runs out first.

@@ -5,6 +5,9 @@ import ./procfs { Access, LockKind, Snapshot }
 
 pub const watch_time = 1s
 
+// A crowded machine stretches a watch a little. Much longer, and noise would pass for a sign.
+pub const max_watch_time = 2s
+
 // Less than these in one watch is noise. A helper at work does several times as much.
 pub const min_cpu_ms = 10
 pub const min_growth_kib = 10
