@@ -111,6 +111,11 @@ pub fn investigate<E>(
 ) -> Accusation? {
   claim if succeeds and result is some(accusation) { accusation.cites_only_what_was_seen(case) }
 
+  // The accusation is the one that was just typed, with the same name and the same citations.
+  claim if succeeds and result is some(accusation) {
+    last commands.parse returned typed and typed == :accuse(accusation)
+  }
+
   // Whatever is typed, all that changes is that each answer adds one observation.
   claim case.continues(old case)
   claim case.notebook.size == (old case).notebook.size + answers.page.calls.size
