@@ -4,6 +4,10 @@
 - **What does "rule out" mean?** Each complaint states two or three facts about the culprit, such as "it holds the pipe" and "it isn't sending". An observation rules out a suspect whose answer contradicts one of them, directly or because a stopped process does no work. Any other question rules out nobody.
 - **What's less than full credit worth?** The right name earns 25 points, and each other suspect that the cited observations rule out earns 15 more, up to 100. The wrong name earns 0. Citing a useless observation costs nothing.
 - **What if someone tampers with a helper during a case?** If a question finds that a helper has died, or its answer can rule someone out and is no longer the verified one, the case ends unscored. Grading it could be unfair. Only a question looks at the helpers, so if one dies after your last answer, even the culprit, your accusation is graded as usual. Every observation that you made was sound.
+- **Is a debugger tampering?** For now it is. strace or gdb on a stopped suspect changes its state from T to t, so asking `state` then voids the case, if that answer matters to it. Counting t as stopped would spare that student, but would void the case of one who holds a running suspect in gdb.
+- **Should a shared seed be safe for marking?** It isn't. Anyone who has the seed can run it, type `quit` and read the solution. The alternative is a mode that shows no solution, or a seed for each student.
+- **Should the closing line repeat `--turns`?** It doesn't, so a case that was played with no spare turns is replayed with two.
+- **Should `--turns 2` with no `--case` draw only cases that fit?** It draws from all six, and refuses the two that need three turns, so a third of a class would have to start again.
 
 ## Rules that must always hold
 1. I'm never given a case whose telltale evidence wasn't seen in the running processes first.
@@ -20,7 +24,7 @@
 - A crowded machine can stretch that second to two. A watch that takes longer, as after Ctrl-Z, is thrown away and begun again. After eight of those in a row, the case ends unscored.
 - An accusation is final, so one that cites nothing has to be typed as `accuse NAME guess`. You can still read your notes and accuse when you have no turns left.
 - Quitting, or the end of the input, earns no credit and shows the solution. Ctrl-C shows nothing.
-- The seed is shown only after the case, so that it can't be used to look up the answer first. That line gives the case and the seed, and leaves out any `--turns`.
+- The seed is shown only after the case, so that it can't be used to look up the answer first. A void case doesn't show it.
 - An innocent that's sending, or holds a lock, keeps that up until the case ends, so that the evidence holds still. The complaints say that it would finish in time.
 - A helper uses at most about a seventh of a core and 25 MiB of memory. A leak starts over at 2 MiB, and a deleted file at 1 MiB. There's no time limit on a case.
 - The debrief is printed just before the helpers are stopped. A helper that a debugger holds is killed like the rest, and stays a zombie until the debugger lets go.
