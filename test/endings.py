@@ -110,5 +110,5 @@ game.expect_end(1, "detective: the evidence on state has changed, so the case is
 # The known solution doesn't fit, so the case never opens.
 game = Game("--case", "report", "--turns", 2)
 game.helpers = []
-assert "DETECTIVE" not in game.read_page()
+assert game.read_page() == ""
 game.expect_end(2, "detective: this case needs at least 3 turns\n")

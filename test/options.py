@@ -51,6 +51,13 @@ def a_seed_alone_deals_the_same_case(seed):
     assert again == first and replay_options(first)[-1] == str(seed), (first, again)
 
 
+def two_turns_open_a_case(seed, complaints):
+    game = Game("--seed", seed, "--turns", 2).begin()
+    assert game.briefing.endswith("[2 turns left] > "), game.briefing
+    debrief = give_up(game)
+    assert "A solution in 2 turns" in debrief and replay_options(debrief)[1] in complaints, debrief
+
+
 def the_readme_example_earns_full_credit():
     game = Game("--case", "report", "--seed", 3)
     output, errors = game.process.communicate(b"pipes\ncpu\nwrites\naccuse exporter 1 2 3\n")
@@ -71,6 +78,8 @@ with ThreadPoolExecutor(12) as students:
         students.submit(the_closing_line_deals_the_same_case),
         students.submit(a_seed_alone_deals_the_same_case, 0),
         students.submit(a_seed_alone_deals_the_same_case, 123_456_789_012),
+        students.submit(two_turns_open_a_case, 0, ["payroll", "memory", "disk", "defunct"]),
+        students.submit(two_turns_open_a_case, 4, ["payroll"]),
         students.submit(the_readme_example_earns_full_credit),
     ]
     assert len(set(seeds)) > 1, "every game without a seed was given the same one"
