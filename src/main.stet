@@ -23,6 +23,11 @@ data Options {
 
 Options is cli.Cli { case as "--case" }
 
+// The options leave this complaint open, and turns enough for its known solution.
+spec fn Options.admit(self, fault: Fault) -> Bool {
+  (@case is none or @case == fault) and if @turns is some(turns) { fault.telltales().size <= turns }
+}
+
 // Short enough to write on a blackboard.
 const fresh_seeds = 1_000_000
 
@@ -44,6 +49,17 @@ claim before grading.grade(graded, accusation) {
 }
 
 fn play(options: Options) {
+  // A student is short of turns only if no case that they could be given fits, and is told at once.
+  claim (fails Unfair(:too_few_turns(_))) == every fault: Fault { not options.admit(fault) }
+  claim if fails Unfair(:too_few_turns(_)) {
+    helper.start never called and io.write_stdout never called
+  }
+
+  // It isn't made to fit by swapping a case that they named, or by changing their turns.
+  claim before game.investigate(case, _, _) {
+    options.admit(case.fault) and if options.turns is some(turns) { case.allowance == turns }
+  }
+
   // A case that's played to its end gets its debrief, whatever else goes wrong.
   claim after game.investigate(case, _, _) returned ending {
     any debrief.page(graded, accusation) returned page {
