@@ -7,7 +7,6 @@
 - **Is a debugger tampering?** For now it is. strace or gdb on a stopped suspect changes its state from T to t, so asking `state` then voids the case, if that answer matters to it. Counting t as stopped would spare that student, but would void the case of one who holds a running suspect in gdb.
 - **Should a shared seed be safe for marking?** It isn't. Anyone who has the seed can run it, type `quit` and read the solution. The alternative is a mode that shows no solution, or a seed for each student.
 - **Should the closing line repeat `--turns`?** It doesn't, so a case that was played with no spare turns is replayed with two.
-- **Should `--turns 2` with no `--case` draw only cases that fit?** It draws from all six, and refuses the two that need three turns, so a third of a class would have to start again.
 
 ## Rules that must always hold
 1. I'm never given a case whose telltale evidence wasn't seen in the running processes first.
@@ -17,8 +16,11 @@
 5. I get full credit exactly when I name the culprit and the observations that I cite rule out everyone else.
 6. When the case ends, however it ends, none of its helpers is left running.
 7. The helpers do my machine no harm, however long I think.
+8. If I choose no case, I'm refused for too few turns only when no case fits them.
 
 ## Other rules
+- Seeds whose usual complaint doesn't fit the turns are spread evenly over the complaints that do.
+- A refusal for too few turns prints nothing on standard output. It says "this case needs at least N turns" of a named case, and otherwise "every case needs at least 2 turns", whatever the seed.
 - Asking a question again takes a fresh look, and costs another turn.
 - A question watches the processes for one second. If what it sees doesn't match the verified evidence, it watches again, up to eight times in all, for the same one turn.
 - A crowded machine can stretch that second to two. A watch that takes longer, as after Ctrl-Z, is thrown away and begun again. After eight of those in a row, the case ends unscored.

@@ -89,13 +89,20 @@ fn add_quirks(edit rng: random.Rng, fault: Fault, edit roles: [Role]) {
   }
 }
 
-pub fn draw_fault(seed: Int) -> Fault {
+// A seed keeps its usual fault if that's among the choices, and otherwise draws one of them.
+pub fn draw_fault(seed: Int, choices: [Fault]) -> Fault {
+  require not choices.is_empty()
+  claim choices.has(result)
+
   var rng = random.stream(seed, 0)
-  Fault.all[rng.below(Fault.all.size)]
+  usual = Fault.all[rng.below(Fault.all.size)]
+  if choices.has(usual) { usual } else { choices[rng.below(choices.size)] }
 }
 
 // The same fault and seed always give the same cast.
 pub fn deal(fault: Fault, seed: Int) -> Cast {
+  claim result.fault == fault
+
   var rng = random.stream(seed, 1 + Int(fault))
   playable = playable_sign_sets(fault)
 

@@ -50,13 +50,13 @@ test "nobody both hoards and leaks, which would pass the cap on memory" (fault: 
 }
 
 test "a seed repeats its case" (seed: Int) {
-  expect deal(draw_fault(seed), seed) == deal(draw_fault(seed), seed)
+  expect deal(draw_fault(seed, Fault.all), seed) == deal(draw_fault(seed, Fault.all), seed)
 }
 
 test "any suspect may be guilty of any fault" {
   var drawn = Set<(Fault, Suspect)>()
   for seed in 0..300 {
-    cast = deal(draw_fault(seed), seed)
+    cast = deal(draw_fault(seed, Fault.all), seed)
     drawn.add((cast.fault, cast.culprit))
   }
 

@@ -2,7 +2,7 @@
 import io
 import system
 import ./answers
-import ./casefile { Case }
+import ./casefile { Case, Unfair }
 import ./casting { Cast }
 import ./commands { Mistake }
 import ./grading { Accusation }
@@ -39,6 +39,9 @@ pub fn open_case<E>(cast: Cast, allowance: Size, watch: fn() -> Survey fails E) 
       and result.0.allowance == allowance
       and result.0.notebook.is_empty()
   }
+
+  // A case that fits its allowance is never refused for too few turns.
+  claim if fails Unfair(:too_few_turns(_)) { cast.fault.telltales().size > allowance }
 
   // It gives up on the helpers only after eight watches, none of which saw what was planted.
   claim look.calls.size <= 8

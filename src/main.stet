@@ -3,7 +3,7 @@ import io
 import sockets
 import tasks
 import ./casefile { Unfair }
-import ./casting
+import ./casting { Cast }
 import ./debrief
 import ./family { Died }
 import ./game { Disturbed, NotVerified }
@@ -28,6 +28,25 @@ spec fn Options.admit(self, fault: Fault) -> Bool {
   (@case is none or @case == fault) and if @turns is some(turns) { fault.telltales().size <= turns }
 }
 
+fn Options.allowance(self, fault: Fault) -> Size {
+  @turns else (fault.telltales().size + game.spare_turns)
+}
+
+// Picks a complaint that fits the turns. If none does, fails with the fewest turns that would do.
+fn Options.choose_fault(self, seed: Size) -> Fault {
+  claim fails == every fault: Fault { not @admit(fault) }
+  claim if succeeds { @admit(result) }
+
+  offered = Fault.all.filter(fault => @case is none or @case == fault)
+  fitting = offered.filter(fault => fault.telltales().size <= @allowance(fault))
+  if fitting.is_empty() {
+    fewest = offered.map(fault => fault.telltales().size).min() else panic("a case is on offer")
+    fail Unfair.too_few_turns(fewest)
+  }
+
+  casting.draw_fault(seed, fitting)
+}
+
 // Short enough to write on a blackboard.
 const fresh_seeds = 1_000_000
 
@@ -48,6 +67,28 @@ claim before grading.grade(graded, accusation) {
   any game.investigate(case, _, _) returned ending { graded == case and ending == accusation }
 }
 
+// So the claim about the debrief, below, covers every case that's played.
+claim never uses game.investigate except [run_case]
+
+fn run_case(cast: Cast, allowance: Size) {
+  // A case that's played to its end gets its debrief, whatever else goes wrong.
+  claim after game.investigate(case, _, _) returned ending {
+    any debrief.page(graded, accusation) returned page {
+      graded == case and accusation == ending and io.write_stdout(page.bytes) called
+    }
+  }
+
+  io.write_stdout("Starting the suspects, and checking the evidence...\n\n")
+  family.with_helpers(cast, helpers => {
+    (opened, seen) = game.open_case(cast, allowance, () => helpers.watch())
+    var case = copy opened
+    accusation = game.investigate(edit case, pages.briefing(opened, seen), () => helpers.watch())
+    io.write_stdout(debrief.page(case, accusation))
+  })
+
+  io.write_stdout("\nAll the helpers have been stopped.\n")
+}
+
 fn play(options: Options) {
   // A student is short of turns only if no case that they could be given fits, and is told at once.
   claim (fails Unfair(:too_few_turns(_))) == every fault: Fault { not options.admit(fault) }
@@ -60,26 +101,10 @@ fn play(options: Options) {
     options.admit(case.fault) and if options.turns is some(turns) { case.allowance == turns }
   }
 
-  // A case that's played to its end gets its debrief, whatever else goes wrong.
-  claim after game.investigate(case, _, _) returned ending {
-    any debrief.page(graded, accusation) returned page {
-      graded == case and accusation == ending and io.write_stdout(page.bytes) called
-    }
-  }
-
   seed = options.seed else Random.below(fresh_seeds)
-  cast = casting.deal(options.case else casting.draw_fault(seed), seed)
-  allowance = options.turns else (cast.fault.telltales().size + game.spare_turns)
-
-  io.write_stdout("Starting the suspects, and checking the evidence...\n\n")
-  family.with_helpers(cast, helpers => {
-    (opened, seen) = game.open_case(cast, allowance, () => helpers.watch())
-    var case = copy opened
-    accusation = game.investigate(edit case, pages.briefing(opened, seen), () => helpers.watch())
-    io.write_stdout(debrief.page(case, accusation))
-  })
-
-  io.write_stdout("\nAll the helpers have been stopped.\n")
+  cast = casting.deal(options.choose_fault(seed), seed)
+  allowance = options.allowance(cast.fault)
+  run_case(cast, allowance)
   io.write_stdout("To play this case again, use --case {cast.fault.name} --seed {seed}\n")
 }
 
@@ -89,6 +114,8 @@ fn play_and_report(options: Options) -> u8 {
     if tasks.is_canceled() { return 1 }
 
     return match e {
+      Unfair(:too_few_turns(needed)) if options.case is none =>
+        io.report(2, "detective: every case needs at least {needed} turns")
       Unfair(:too_few_turns(needed)) =>
         io.report(2, "detective: this case needs at least {needed} turns")
       Unfair(:inconclusive) | NotVerified(_) =>

@@ -19,3 +19,36 @@ test "a named case that doesn't fit the turns is refused, and not swapped" with 
     expect_refusal("--case payroll --seed 4 --turns 1", "this case needs at least 2 turns")
   })
 }
+
+fn dealt(seed: Size, turns: Size?) -> Fault {
+  Options { case: none, seed, turns }.choose_fault(seed)
+}
+
+// Classes have shared these seeds, so what they deal mustn't change.
+test "with turns enough for any case, a seed deals its usual complaint" {
+  turns: Size? = each(none, some(3), some(4), some(1000))
+  seeds: List<Size> = [0, 1, 2, 4, 10, 23]
+  expect seeds.map(seed => dealt(seed, turns))
+    == [:battery, :disk, :report, :payroll, :defunct, :memory]
+}
+
+const two_turn_cases: List<Fault> = [:payroll, :memory, :disk, :defunct]
+
+test "a seed keeps its usual complaint just when that fits" (seed: Size, spare: u8) {
+  usual = dealt(seed, none)
+  expect dealt(seed, 3 + Int(spare)) == usual
+  expect two_turn_cases.has(dealt(seed, 2))
+  expect (dealt(seed, 2) == usual) == two_turn_cases.has(usual)
+}
+
+test "the seeds of a complaint that doesn't fit are spread evenly over those that do" {
+  too_long = each(Fault.report, :battery)
+  var redealt = List<Fault>()
+  for seed in 0..6000 {
+    if dealt(seed, none) == too_long { redealt.push(dealt(seed, 2)) }
+  }
+
+  for fault in two_turn_cases {
+    expect 20 <= 100 * redealt.count(each => each == fault) / redealt.size < 30
+  }
+}
