@@ -29,7 +29,7 @@ def two_turns_are_spare(case):
 
 
 def look_around(*options):
-    """Returns what a student can tell of a case: its complaint, some signs and the debrief."""
+    """Returns what a student can tell of a case: its complaint, turns, some signs and debrief."""
     game = Game(*options).begin()
     pages = {question: game.say(question) for question in ["locks", "files", "state", "children"]}
     assert not any("seed" in page for page in [game.briefing, *pages.values()])
@@ -37,13 +37,20 @@ def look_around(*options):
         question: [name for name, row in rows_of(page).items() if SHOWS[question](row)]
         for question, page in pages.items()
     }
-    return game.briefing.split("These are real processes")[0], signs, give_up(game)
+    complaint = game.briefing.split("These are real processes")[0]
+    first_prompt = game.briefing.splitlines()[-1]
+    return complaint, first_prompt, signs, give_up(game)
 
 
-def the_closing_line_deals_the_same_case():
-    first = look_around()
+def the_closing_line_deals_the_same_case(*options):
+    first = look_around(*options)
     again = look_around(*replay_options(first[-1]))
     assert again == first, (first, again)
+
+
+def the_closing_line_repeats(options):
+    debrief = give_up(Game(*options.split()).begin())
+    assert debrief.endswith(f"\nTo play this case again, use {options}\n"), (options, debrief)
 
 
 def a_seed_alone_deals_the_same_case(seed):
@@ -76,6 +83,10 @@ with ThreadPoolExecutor(12) as students:
     seeds = students.map(two_turns_are_spare, COMPLAINTS)
     games = [
         students.submit(the_closing_line_deals_the_same_case),
+        students.submit(the_closing_line_deals_the_same_case, "--seed", 0, "--turns", 2),
+        students.submit(the_closing_line_repeats, "--case payroll --seed 4 --turns 2"),
+        students.submit(the_closing_line_repeats, "--case payroll --seed 4 --turns 4"),
+        students.submit(the_closing_line_repeats, "--case payroll --seed 4"),
         students.submit(a_seed_alone_deals_the_same_case, 0),
         students.submit(a_seed_alone_deals_the_same_case, 123_456_789_012),
         students.submit(two_turns_open_a_case, 0, ["payroll", "memory", "disk", "defunct"]),
