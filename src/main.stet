@@ -47,6 +47,9 @@ fn Options.choose_fault(self, seed: Size) -> Fault {
   casting.draw_fault(seed, fitting)
 }
 
+// The command line that deals this game again.
+fn Options.replay(self, fault: Fault, seed: Size) -> Text { "--case {fault.name} --seed {seed}" }
+
 // Short enough to write on a blackboard.
 const fresh_seeds = 1_000_000
 
@@ -105,7 +108,7 @@ fn play(options: Options) {
   cast = casting.deal(options.choose_fault(seed), seed)
   allowance = options.allowance(cast.fault)
   run_case(cast, allowance)
-  io.write_stdout("To play this case again, use --case {cast.fault.name} --seed {seed}\n")
+  io.write_stdout("To play this case again, use {options.replay(cast.fault, seed)}\n")
 }
 
 fn play_and_report(options: Options) -> u8 {

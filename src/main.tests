@@ -52,3 +52,18 @@ test "the seeds of a complaint that doesn't fit are spread evenly over those tha
     expect 20 <= 100 * redealt.count(each => each == fault) / redealt.size < 30
   }
 }
+
+// The options are drawn whole, so one that's added later has to be replayed too.
+test "the closing line keeps every option, and deals the same case with the same turns" (
+  options: Options,
+  fresh_seed: Size,
+) {
+  seed = options.seed else fresh_seed
+  fault = options.choose_fault(seed) catch _ { return }  // A refused game has no closing line.
+
+  line = options.replay(fault, seed)
+  again = cli.parse<Options>("detective", line.words().list())
+  expect again == Options { ..options, case: fault, seed }
+  expect again.choose_fault(seed) == fault
+  expect again.allowance(fault) == options.allowance(fault)
+}
