@@ -6,7 +6,6 @@
 - **What if someone tampers with a helper during a case?** If a question finds that a helper has died, or its answer can rule someone out and is no longer the verified one, the case ends unscored. Grading it could be unfair. Only a question looks at the helpers, so if one dies after your last answer, even the culprit, your accusation is graded as usual. Every observation that you made was sound.
 - **Is a debugger tampering?** For now it is. strace or gdb on a stopped suspect changes its state from T to t, so asking `state` then voids the case, if that answer matters to it. Counting t as stopped would spare that student, but would void the case of one who holds a running suspect in gdb.
 - **Should a shared seed be safe for marking?** It isn't. Anyone who has the seed can run it, type `quit` and read the solution. The alternative is a mode that shows no solution, or a seed for each student.
-- **Should the closing line repeat `--turns`?** It doesn't, so a case that was played with no spare turns is replayed with two.
 
 ## Rules that must always hold
 1. I'm never given a case whose telltale evidence wasn't seen in the running processes first.
@@ -17,6 +16,7 @@
 6. When the case ends, however it ends, none of its helpers is left running.
 7. The helpers do my machine no harm, however long I think.
 8. If I choose no case, I'm refused for too few turns only when no case fits them.
+9. The closing line's options give me the same case again, with the same turns.
 
 ## Other rules
 - Seeds whose usual complaint doesn't fit the turns are spread evenly over the complaints that do.
@@ -27,6 +27,7 @@
 - An accusation is final, so one that cites nothing has to be typed as `accuse NAME guess`. You can still read your notes and accuse when you have no turns left.
 - Quitting, or the end of the input, earns no credit and shows the solution. Ctrl-C shows nothing.
 - The seed is shown only after the case, so that it can't be used to look up the answer first. A void case doesn't show it.
+- The closing line names the complaint that was really dealt, and its seed. It ends with `--turns` whenever that was given, even if it equals the default.
 - An innocent that's sending, or holds a lock, keeps that up until the case ends, so that the evidence holds still. The complaints say that it would finish in time.
 - A helper uses at most about a seventh of a core and 25 MiB of memory. A leak starts over at 2 MiB, and a deleted file at 1 MiB. There's no time limit on a case.
 - The debrief is printed just before the helpers are stopped. A helper that a debugger holds is killed like the rest, and stays a zombie until the debugger lets go.

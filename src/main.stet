@@ -48,7 +48,11 @@ fn Options.choose_fault(self, seed: Size) -> Fault {
 }
 
 // The command line that deals this game again.
-fn Options.replay(self, fault: Fault, seed: Size) -> Text { "--case {fault.name} --seed {seed}" }
+fn Options.replay(self, fault: Fault, seed: Size) -> Text {
+  var line = "--case {fault.name} --seed {seed}"
+  if @turns is some(turns) { line.add(" --turns {turns}") }
+  line
+}
 
 // Short enough to write on a blackboard.
 const fresh_seeds = 1_000_000
