@@ -1,11 +1,7 @@
 # Notes
 
 ## Open questions about the spec
-- **What does "rule out" mean?** Each complaint states two or three facts about the culprit, such as "it holds the pipe" and "it isn't sending". An observation rules out a suspect whose answer contradicts one of them, directly or because a stopped process does no work. Any other question rules out nobody.
-- **What's less than full credit worth?** The right name earns 25 points, and each other suspect that the cited observations rule out earns 15 more, up to 100. The wrong name earns 0. Citing a useless observation costs nothing.
-- **What if someone tampers with a helper during a case?** If a question finds that a helper has died, or its answer can rule someone out and is no longer the verified one, the case ends unscored. Grading it could be unfair. Only a question looks at the helpers, so if one dies after your last answer, even the culprit, your accusation is graded as usual. Every observation that you made was sound.
-- **Is a debugger tampering?** For now it is. strace or gdb on a stopped suspect changes its state from T to t, so asking `state` then voids the case, if that answer matters to it. Counting t as stopped would spare that student, but would void the case of one who holds a running suspect in gdb.
-- **Should a shared seed be safe for marking?** It isn't. Anyone who has the seed can run it, type `quit` and read the solution. The alternative is a mode that shows no solution, or a seed for each student.
+None.
 
 ## Rules that must always hold
 1. I'm never given a case whose telltale evidence wasn't seen in the running processes first.
@@ -19,6 +15,12 @@
 9. The closing line's options give me the same case again, with the same turns.
 
 ## Other rules
+- Each complaint states two or three facts about the culprit, such as "it holds the pipe" and "it isn't sending". An observation rules out a suspect whose answer contradicts one of them, directly or because a stopped process does no work. Any other question rules out nobody.
+- The right name earns 25 points, and each other suspect that the cited observations rule out earns 15 more, up to 100. The wrong name earns 0. Citing a useless observation costs nothing.
+- Tampering voids a case. If a question finds that a helper has died, or its answer can rule someone out and is no longer the verified one, the case ends unscored.
+- A debugger on a helper counts as tampering. strace or gdb on a stopped suspect changes its state from T to t, so asking `state` then voids the case, if that answer matters to it.
+- A helper's death after the last answer doesn't void the case, even the culprit's. Only a question looks at the helpers, so the accusation is graded as usual.
+- A shared seed is for practice. Whoever has it can type `quit` and read the solution.
 - Seeds whose usual complaint doesn't fit the turns are spread evenly over the complaints that do.
 - A refusal for too few turns prints nothing on standard output. It says "this case needs at least N turns" of a named case, and otherwise "every case needs at least 2 turns", whatever the seed.
 - Asking a question again takes a fresh look, and costs another turn.
