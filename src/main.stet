@@ -103,6 +103,8 @@ fn play(options: Options) {
     helper.start never called and io.write_stdout never called
   }
 
+  claim never uses Console except [io.write_stdout]
+
   // It isn't made to fit by swapping a case that they named, or by changing their turns.
   claim before game.investigate(case, _, _) {
     options.admit(case.fault) and if options.turns is some(turns) { case.allowance == turns }
