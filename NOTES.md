@@ -13,6 +13,9 @@ None.
 7. The helpers do my machine no harm, however long I think.
 8. If I choose no case, I'm refused for too few turns only when no case fits them.
 9. The closing line's options give me the same case again, with the same turns.
+10. An untouched, finished record earns exactly the points that I was shown.
+11. Once I've seen a recorded case's complaint, my attempt is on record, however the game ends.
+12. Until my case ends, its record gives away neither the seed nor the culprit.
 
 ## Other rules
 - Each complaint states two or three facts about the culprit, such as "it holds the pipe" and "it isn't sending". An observation rules out a suspect whose answer contradicts one of them, directly or because a stopped process does no work. Any other question rules out nobody.
@@ -29,9 +32,24 @@ None.
 - An accusation is final, so one that cites nothing has to be typed as `accuse NAME guess`. You can still read your notes and accuse when you have no turns left.
 - Quitting, or the end of the input, earns no credit and shows the solution. Ctrl-C shows nothing.
 - The seed is shown only after the case, so that it can't be used to look up the answer first. A void case doesn't show it.
-- The closing line names the complaint that was really dealt, and its seed. It ends with `--turns` whenever that was given, even if it equals the default.
+- The closing line names the complaint that was really dealt, and its seed. It ends with `--turns` whenever that was given, even if it equals the default. It leaves out `--student` and `--record`.
 - An innocent that's sending, or holds a lock, keeps that up until the case ends, so that the evidence holds still. The complaints say that it would finish in time.
 - A helper uses at most about a seventh of a core and 25 MiB of memory. A leak starts over at 2 MiB, and a deleted file at 1 MiB. There's no time limit on a case.
 - The debrief is printed just before the helpers are stopped. A helper that a debugger holds is killed like the rest, and stays a zombie until the debugger lets go.
 - The helpers' files are in a private folder under $TMPDIR or /tmp. It's removed at the end, unless the game is killed outright.
-- The exit code is 0 for a case that was played to its end, whatever the score, 1 for one that couldn't open, was void or had a helper still alive 20 seconds after the kill, and 2 for a wrong option or too few `--turns`.
+- The exit code is 0 for a case that was played to its end, whatever the score, 1 for one that couldn't open, was void, couldn't write its record or had a helper still alive 20 seconds after the kill, and 2 for a wrong option or too few `--turns`.
+
+### Records
+- `--student` and `--record` go together. One alone, a bad name, or a folder that's missing or can't be written is a wrong option.
+- Each case that opens gets a new file, and no other case does. Its name is the student's and the microsecond when it opened, so attempts within one second sort in the order that they opened.
+- The first four lines are on the disk before the complaint is shown, each `ask` before its answer, and the ending before the debrief.
+- An accusation is recorded in lower case with single spaces, and its citations in the order typed, repeats included.
+- A record ends with `void` whenever a question can't get a sound look at the helpers. A signal, a closed pipe or a failed write adds no ending, so that attempt counts, and earns 0.
+- If a write fails, the game says so and stops, without the complaint or the answer that was to follow. A case that was played to its end still gets its debrief, but no closing line.
+
+### Marks
+- A record holds no score. It's graded again from its case, seed, questions and accusation, so what a seed deals mustn't change.
+- For each complaint, a student's first attempt that isn't void counts, by `opened` and then by the bytes of the file's name. A game that's still being played is unfinished, and earns 0 for now.
+- A record has to be spelled as the game writes it. Capitals, extra spaces, blank lines, CR LF, leading zeros and other forms of the time make it bad. A last line without its newline is ignored, whatever it holds.
+- An impossible game is bad even if it's void or unfinished. A symbolic link is bad, wherever it leads.
+- `--marks` exits with 1 if any record is bad, and with 2 if it's given another option or can't list its folder.
