@@ -22,7 +22,7 @@ fn parse_citation(word: Str) -> Size {
 }
 
 // An accusation is final, so one with no evidence has to say that it's a guess.
-fn parse_accusation(words: [Str]) -> Accusation {
+pub fn parse_accusation(words: [Str]) -> Accusation {
   name = words.first() else fail Mistake.not_a_suspect
   accused = Suspect.from_name(name) else fail Mistake.not_a_suspect
   match words[1..] {

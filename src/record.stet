@@ -1,0 +1,138 @@
+// The record of one attempt at a case, and how it's spelled in a file.
+import time
+import ./commands
+import ./grading { Accusation }
+import ./mystery { Fault, Question }
+
+pub const extension = ".case"
+
+// Such a name is safe in a file's name, and in a cell of the marks.
+pub type Student = Text
+  where is_student(it),
+    "has to be 1 to 32 of a-z, 0-9, '.', '_' and '-', beginning with a letter or digit"
+
+fn is_student(name: Str) -> Bool {
+  1 <= name.size <= 32
+    and name[0] is 'a'..='z' | '0'..='9'
+    and name.bytes.all(byte => byte is 'a'..='z' | '0'..='9' | '.' | '_' | '-')
+}
+
+pub type Line =
+  | student(Student)
+  | opened(Moment)
+  | case(Fault)
+  | turns(Size)
+  | ask(Question)
+  | accuse(Accusation)
+  | quit
+  | seed(Size)
+  | void
+
+pub fn Line.spelling(self) -> Text {
+  match self {
+    :student(name) => "student {name}"
+    :opened(moment) => "opened {time.format(moment).cut('.').0}Z"
+    :case(fault) => "case {fault.name}"
+    :turns(allowance) => "turns {allowance}"
+    :ask(question) => "ask {question.name}"
+    :accuse(made) if made.cited.is_empty() => "accuse {made.accused.name} guess"
+    :accuse(made) =>
+      "accuse {made.accused.name} {made.cited.map(position => "{position + 1}").join(" ")}"
+    :quit => "quit"
+    :seed(seed) => "seed {seed}"
+    :void => "void"
+  }
+}
+
+pub fn spell(lines: [Line]) -> Text { lines.map(line => "{line.spelling()}\n").join("") }
+
+// Accepts only the spelling that the game writes.
+fn parse_line(bytes: [u8]) -> Line? {
+  text = try bytes.utf8()
+  line: Line = match text.cut(' ') {
+    ("student", some(name)) => :student(try Student.of(name))
+    ("opened", some(moment)) => :opened(try time.parse(moment))
+    ("case", some(name)) => :case(try Fault.from_name(name))
+    ("turns", some(digits)) => :turns(try Size.of(try digits.parse_digits(10)))
+    ("ask", some(name)) => :ask(try Question.from_name(name))
+    ("accuse", some(rest)) =>
+      :accuse(commands.parse_accusation(rest.words().list()) catch _ { return none })
+    ("quit", none) => :quit
+    ("seed", some(digits)) => :seed(try Size.of(try digits.parse_digits(10)))
+    ("void", none) => :void
+    else => return none
+  }
+
+  if line.spelling() == text { line } else { none }
+}
+
+pub type Ending = accused(Accusation, seed: Size) | quit | void | unfinished
+
+pub type Record {
+  pub readonly student: Student,
+  pub readonly opened: Moment,
+  pub readonly fault: Fault,
+  pub readonly allowance: Size,
+  pub readonly asked: List<Question>,
+  pub readonly ending: Ending,
+}
+  // It tells of a game that could have been played.
+  claim @fault.telltales().size <= @allowance
+  claim @asked.size <= @allowance
+  claim if @ending is :accused(made, _) {
+    every position in made.cited { position < @asked.size }
+  }
+
+pub type Flaw = no_heading | bad_line(number: Int) | too_few_turns | overspent | not_observed
+
+pub Flaw is Shown {
+  fn text(self) -> LogLine {
+    match self {
+      :no_heading => "it doesn't begin with the student, opened, case and turns lines"
+      :bad_line(number) => "line {number} isn't what a record has there"
+      :too_few_turns => "it has too few turns for its complaint"
+      :overspent => "it has more questions than turns"
+      :not_observed => "it cites an observation that was never made"
+    }
+  }
+}
+
+// A last line without its newline may be a write that was cut short, so it's ignored.
+fn parse_lines(contents: [u8]) -> List<Line> {
+  (whole, some(_)) = contents.cut_last('\n') else return []
+  var lines = List<Line>()
+  for bytes in whole.split('\n') {
+    lines.push(parse_line(bytes) else fail Flaw.bad_line(lines.size + 1))
+  }
+
+  lines
+}
+
+pub fn parse(contents: [u8]) -> Record {
+  lines = parse_lines(contents)
+  [:student(student), :opened(opened), :case(fault), :turns(allowance), ..] =
+    lines else fail Flaw.no_heading
+
+  var asked = List<Question>(), at = 4
+  while lines.get(at) is some(:ask(question)) {
+    asked.push(question)
+    at += 1
+  }
+
+  (ending, ending_size) = match lines[at..] {
+    [:accuse(made), :seed(seed), ..] => (Ending.accused(made, seed), 2)
+    [:quit, :seed(_), ..] => (Ending.quit, 2)
+    [:void, ..] => (Ending.void, 1)
+    [:accuse(_) | :quit, ..] => (Ending.unfinished, 1)
+    else => (Ending.unfinished, 0)
+  }
+
+  if lines.size > at + ending_size { fail Flaw.bad_line(at + ending_size + 1) }
+  if fault.telltales().size > allowance { fail Flaw.too_few_turns }
+  if asked.size > allowance { fail Flaw.overspent }
+  if lines.get(at) is some(:accuse(made)) and made.cited.any(position => position >= asked.size) {
+    fail Flaw.not_observed
+  }
+
+  Record { student, opened, fault, allowance, asked, ending }
+}
