@@ -1,0 +1,64 @@
+import ./mystery { Question, Suspect, culprit_shows }
+import ./record { Line, parse, spell }
+
+const heading = "student,report,payroll,memory,battery,disk,defunct,total,attempts,voids\n"
+const solved = "ask locks\nask state\naccuse archiver 1 2\nseed 4\n"
+const guessed = "accuse archiver guess\nseed 4\n"
+
+fn payroll(file_name: Str, student: Str, time: Str, rest: Str) -> Attempt {
+  text = "student {student}\nopened 2027-01-08T{time}Z\ncase payroll\nturns 4\n{rest}"
+  Attempt { file_name: file_name.bytes, record: parse(text) }
+}
+
+test "the first try counts, even if a replay does better" {
+  (ending, earned) = each(("quit\nseed 4\n", 0), ("ask locks\n", 0), (guessed, 25))
+  attempts = [payroll("a", "ann", "09:30:01", solved), payroll("b", "ann", "09:30:00", ending)]
+  expect sheet(attempts) == "{heading}ann,,{earned},,,,,{earned},2,0\n"
+  expect sheet(attempts.reversed()) == sheet(attempts)
+}
+
+test "within one second, the file's name decides" {
+  attempts = [payroll("f9", "ann", "09:30:00", solved), payroll("f10", "ann", "09:30:00", guessed)]
+  expect sheet(attempts) == "{heading}ann,,25,,,,,25,2,0\n"
+  expect sheet(attempts.reversed()) == sheet(attempts)
+}
+
+test "a void attempt is tallied, but leaves its cell for the next" {
+  void = payroll("a", "ann", "09:30:00", "void\n")
+  expect sheet([copy void]) == "{heading}ann,,,,,,,0,1,1\n"
+  expect sheet([void, payroll("b", "ann", "09:31:00", solved)]) == "{heading}ann,,100,,,,,100,2,1\n"
+}
+
+test "rows are in the byte order of the names" {
+  attempts =
+    ["s_1", "sa", "s9", "s10", "s.1", "s", "s-1"].map(name => payroll("a", name, "09:30:00", ""))
+  text = sheet(attempts)
+  expect text.lines().map(line => line.cut(',').0).join(" ") == "student s s-1 s.1 s10 s9 s_1 sa"
+}
+
+test "a record earns what its game gave, whatever the answers that had no bearing" (
+  fault: Fault,
+  seed: Size,
+  looks: List<(Observation, Bool)>,
+  innocent: Suspect?,
+) {
+  cast = casting.deal(fault, seed)
+  var case = Case.open(fault, cast.culprit, cast.evidence(), looks.size + 3)
+  var made = Accusation { accused: innocent else cast.culprit, cited: [] }
+  var lines: List<Line> = [
+    :student("ann"),
+    :opened(Moment.epoch()),
+    :case(fault),
+    :turns(case.allowance),
+  ]
+  for position, (noise, is_cited) in looks {
+    question = noise.question
+    planted = Observation { question, answer: cast.evidence()[Int(question)] }
+    case.record(if culprit_shows(fault, question) is none { noise } else { planted })
+    lines.push(:ask(question))
+    if is_cited { made.cited.push(position) }
+  }
+
+  written = spell(lines) + spell([:accuse(made), :seed(seed)])
+  expect points(parse(written)) == grading.grade(case, made).points
+}
