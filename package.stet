@@ -9,3 +9,5 @@ limits src/main.stet
   // A helper's files, in its working folder.
   may read inbox
   may edit diary, ledger, report.pipe, results, spool.pipe, trace-*.log
+  // A class's records.
+  may read $--marks

@@ -9,12 +9,21 @@ import ./family { Died }
 import ./game { Disturbed, NotVerified }
 import ./grading
 import ./helper
+import ./marks
 import ./mystery { Fault }
 import ./pages
 import ./procfs { Unreadable }
 import ./survey
 
 // Starts a family of misbehaving processes. Find the culprit before your turns run out.
+data Arguments {
+  options: Options,
+  marks: cli.File?,  // print the marks for the records in this folder, and play no case
+} where marks is none or options == no_options, "--marks takes no other option"
+
+Arguments is cli.Cli { marks as "--marks DIR" }
+
+// The arguments that decide which game is dealt.
 data Options {
   case: Fault?,  // which complaint to investigate, if not one at random
   seed: Size?,   // the same seed deals the same case, so that a class can share one
@@ -22,6 +31,8 @@ data Options {
 }
 
 Options is cli.Cli { case as "--case" }
+
+const no_options = Options { case: none, seed: none, turns: none }
 
 // The options leave this complaint open, and turns enough for its known solution.
 spec fn Options.admit(self, fault: Fault) -> Bool {
@@ -151,7 +162,10 @@ fn main() -> u8 {
     return 0
   }
 
-  options = cli.read<Options>("detective") catch e { return cli.report(e) }
+  arguments = cli.read<Arguments>("detective") catch e { return cli.report(e) }
+  if arguments.marks is some(folder) { return marks.print(folder.path()) }
+
+  options = arguments.options
   (exit_code, received) =
     sockets.until_signal([:int, :term, :hup, :quit], 30s, () => play_and_report(options))
   if received is some(signal) { Signals.exit_with_signal(signal) }

@@ -1,4 +1,4 @@
-import server/scenarios { CommandResult, run_command }
+import server/scenarios { CommandResult, run_command, write_file }
 
 fn expect_refusal(arguments: Str, message: Str) {
   expect run_command(arguments, input: "quit\n")
@@ -66,4 +66,183 @@ test "the closing line keeps every option, and deals the same case with the same
   expect again == Options { ..options, case: fault, seed }
   expect again.choose_fault(seed) == fault
   expect again.allowance(fault) == options.allowance(fault)
+}
+
+const solved_payroll = "ask locks\nask state\naccuse archiver 1 2\nseed 4\n"
+
+fn write_record(name: Str, student: Str, opened: Str, case: Str, turns: Int, rest: Str) {
+  write_file(
+    "lab/{name}",
+    "student {student}\nopened 2027-01-{opened}:00Z\ncase {case}\nturns {turns}\n{rest}",
+  )
+}
+
+// Each of `bad` is what's said of a record that's left out.
+fn expect_marks(rows: [Str], bad: [Str] = []) {
+  heading = "student,report,payroll,memory,battery,disk,defunct,total,attempts,voids\n"
+  expect run_command("--marks lab") == CommandResult {
+    exit_code: if bad.is_empty() { 0 } else { 1 },
+    stdout: heading + rows.map(row => "{row}\n").join(""),
+    stderr: bad.map(reason => "detective: left out {reason}\n").join(""),
+  }
+}
+
+test "each record earns what the game gives" with scenarios {
+  scenarios.run(main, autostart: false, () => {
+    write_record(
+      "1.case",
+      "cy",
+      "08T09:30",
+      "report",
+      5,
+      "ask pipes\nask cpu\nask writes\naccuse digest 1 2 3\nseed 3\n",
+    )
+    write_record("2.case", "cy", "08T09:35", "payroll", 2, "accuse archiver guess\nseed 4\n")
+    write_record("3.case", "ann", "08T09:30", "payroll", 4, solved_payroll)
+    write_record(
+      "4.case",
+      "ann",
+      "08T09:40",
+      "report",
+      5,
+      "ask pipes\nask cpu\nask writes\naccuse exporter 1 2 3\nseed 3\n",
+    )
+    write_record(
+      "5.case",
+      "bo",
+      "08T09:31",
+      "payroll",
+      4,
+      "ask children\nask memory\nask locks\nask state\naccuse archiver 1 2\nseed 4\n",
+    )
+    write_record(
+      "6.case",
+      "bo",
+      "08T09:41",
+      "report",
+      5,
+      "ask pipes\nask pipes\nask cpu\nask writes\naccuse exporter 3 2 2\nseed 3\n",
+    )
+    expect_marks(["ann,100,100,,,,,200,2,0", "bo,85,40,,,,,125,2,0", "cy,0,25,,,,,25,2,0"])
+  })
+}
+
+test "the first attempt that isn't void is the one that's marked" with scenarios {
+  scenarios.run(main, autostart: false, () => {
+    write_record("a.case", "ann", "09T08:00", "payroll", 4, solved_payroll)
+    write_record("b.case", "ann", "08T09:30", "payroll", 4, "quit\nseed 4\n")
+    write_record("c.case", "bo", "08T09:30", "payroll", 4, "ask locks\nvoid\n")
+    write_record("d.case", "bo", "08T09:32", "payroll", 4, "ask locks\naccuse archiver 1\nseed 4\n")
+    write_record("e.case", "bo", "08T09:34", "payroll", 4, solved_payroll)
+    write_record(
+      "f10.case",
+      "cy",
+      "08T09:30",
+      "payroll",
+      4,
+      "ask state\naccuse archiver 1\nseed 4\n",
+    )
+    write_record("f9.case", "cy", "08T09:30", "payroll", 4, solved_payroll)
+    write_record("g.case", "di", "08T09:30", "disk", 4, "void\n")
+    expect_marks(["ann,,0,,,,,0,2,0", "bo,,85,,,,,85,3,1", "cy,,70,,,,,70,2,0", "di,,,,,,,0,1,1"])
+  })
+}
+
+test "an unfinished record earns nothing, and still counts" with scenarios {
+  scenarios.run(main, autostart: false, () => {
+    write_record("a.case", "s10", "08T09:30", "payroll", 4, "ask locks\nask state\n")
+    write_record("b.case", "s10", "08T09:33", "payroll", 4, solved_payroll)
+    write_record(
+      "c.case",
+      "s9",
+      "08T09:30",
+      "payroll",
+      4,
+      "ask locks\nask state\naccuse archiver 1 2\nseed 4",
+    )
+    write_record("d.case", "s9", "08T09:40", "battery", 5, "ask cpu\nask rea")
+    write_record("e.case", "s.1", "08T09:30", "defunct", 4, "")
+    write_record(
+      "f.case",
+      "s.1",
+      "08T09:31",
+      "report",
+      5,
+      "ask pipes\nask cpu\nask writes\naccuse exporter 1 2 3\nseed 3\n",
+    )
+    expect_marks(["s.1,100,,,,,0,100,2,0", "s10,,0,,,,,0,2,0", "s9,,0,,0,,,0,2,0"])
+  })
+}
+
+test "a bad record is named and left out, and the rest are marked" with scenarios {
+  scenarios.run(main, autostart: false, () => {
+    write_record(
+      "good.case",
+      "ann",
+      "08T09:40",
+      "payroll",
+      4,
+      "ask locks\naccuse archiver 1\nseed 4\n",
+    )
+    write_record(
+      "overspent.case",
+      "ann",
+      "08T09:30",
+      "payroll",
+      2,
+      "ask cpu\nask locks\nask state\naccuse archiver 2 3\nseed 4\n",
+    )
+    write_record(
+      "unseen.case",
+      "bo",
+      "08T09:30",
+      "payroll",
+      4,
+      "ask locks\naccuse archiver 1 2\nseed 4\n",
+    )
+    write_record(
+      "tight.case",
+      "cy",
+      "08T09:30",
+      "report",
+      2,
+      "ask pipes\nask cpu\naccuse exporter 1 2\nseed 3\n",
+    )
+    write_record(
+      "padded.case",
+      "di",
+      "08T09:30",
+      "payroll",
+      4,
+      "ask locks\nask state\naccuse archiver 1 2\nseed 4\npoints 100\n",
+    )
+    write_file("lab/empty.case", "")
+    expect_marks(["ann,,85,,,,,85,1,0"], bad: [
+      `lab/empty.case: it doesn't begin with the student, opened, case and turns lines`,
+      `lab/overspent.case: it has more questions than turns`,
+      `lab/padded.case: line 9 isn't what a record has there`,
+      `lab/tight.case: it has too few turns for its complaint`,
+      `lab/unseen.case: it cites an observation that was never made`,
+    ])
+  })
+}
+
+test "with no records directly in the folder, there's just the heading" with scenarios {
+  scenarios.run(main, autostart: false, () => {
+    write_file("lab/roster.txt", "ann\nbo\n")
+    write_record("old/a.case", "ann", "08T09:30", "payroll", 4, solved_payroll)
+    expect_marks([])
+  })
+}
+
+test "marking refuses a folder that can't be listed, and any other option" with scenarios {
+  scenarios.run(main, autostart: false, () => {
+    write_file("lab/roster.txt", "ann\n")
+    needs = "--marks needs a folder that can be listed"
+    expect_refusal("--marks nowhere", "{needs}: \"nowhere\": no such file or folder")
+    expect_refusal("--marks lab/roster.txt", "{needs}: \"lab/roster.txt\": it isn't a folder")
+    for other in ["--case disk", "--seed 0", "--turns 4"] {
+      expect_refusal("--marks lab {other}", "--marks takes no other option (see --help)")
+    }
+  })
 }

@@ -1,9 +1,12 @@
 // What each record earns, and the table of a class's marks.
+import io
+import system
+import tasks
 import ./casefile { Case }
 import ./casting
 import ./grading { Accusation }
 import ./mystery { Fault, Observation }
-import ./record { Record, Student }
+import ./record { Flaw, Record, Student }
 
 // The record tells of this case: its seed dealt the suspects, and its questions filled the
 // notebook.
@@ -47,7 +50,7 @@ fn points(record: Record) -> Int {
   }
 }
 
-pub data Attempt { file_name: List<u8>, record: Record }
+data Attempt { file_name: List<u8>, record: Record }
 
 // The one of a student's attempts that counts for this complaint.
 fn counted(attempts: [Attempt], fault: Fault) -> Attempt? {
@@ -85,7 +88,7 @@ fn row(student: Student, attempts: [Attempt]) -> Text {
   "{student},{cells}{total},{attempts.size},{voids}\n"
 }
 
-pub fn sheet(attempts: [Attempt]) -> Text {
+fn sheet(attempts: [Attempt]) -> Text {
   var text = "student,{Fault.all.map(fault => fault.name).join(",")},total,attempts,voids\n"
   by_student = attempts.sorted_by(each => each.record.student[..])
   for own in by_student.chunks_by(each => each.record.student[..]) {
@@ -93,4 +96,44 @@ pub fn sheet(attempts: [Attempt]) -> Text {
   }
 
   text
+}
+
+// A file that's too large for memory costs only its own record, and not the whole table.
+fn read_record(folder: io.Folder, name: Str) -> Record {
+  tasks.isolated(() => record.parse(folder.read(name))) catch tasks.StopReport(stop) {
+    fail folder.error(name, if stop.reason is :memory { :too_large } else { :other })
+  }
+}
+
+// Prints the marks for the records in a folder, and returns the exit code. Students fill that
+// folder, so it's read as an io.Folder, which follows no link and opens no pipe.
+pub fn print(path: Path) -> u8 {
+  claim never uses programs
+  claim never uses files except [files.read]
+
+  (folder, names) = {
+    opened = io.Folder.open_to_read(path)
+    listed = opened.list_names()
+    (opened, listed)
+  } catch e {
+    return io.report(2, "detective: --marks needs a folder that can be listed: {e}")
+  }
+
+  var attempts = List<Attempt>(), exit_code: u8 = 0
+  for name in names {
+    if not name.ends_with(record.extension) { continue }
+    parsed = read_record(folder, name) catch e {
+      exit_code = match e {
+        Flaw(flaw) => io.report(1, "detective: left out {folder.name_of(name)}: {flaw}")
+        io.Error(cause) => io.report(1, "detective: left out {cause}")
+      }
+
+      continue
+    }
+
+    attempts.push(Attempt { file_name: system.raw_name_bytes(name), record: parsed })
+  }
+
+  io.write_stdout(sheet(attempts)) catch e { return io.report(1, "detective: {e}") }
+  exit_code
 }
