@@ -1,0 +1,85 @@
+// Writes an attempt's record as the case is played.
+import io
+import unix { FileInfo }
+import ./casefile { Case }
+import ./grading { Accusation }
+import ./record { Line, Student }
+
+// Whose attempt it is, and where its record goes.
+pub data Destination { student: Student, folder: Path }
+
+// Fails if a record couldn't be made there. It leaves the folder untouched, and doesn't list it,
+// since a teacher may let students add files without seeing the others.
+pub fn Destination.check(self) {
+  found = io.stat(@folder) else fail io.error(@folder, :missing)
+  if found.kind != :folder { fail io.error(@folder, :not_folder) }
+  for access in [unix.Access.write, :execute] {
+    if FileInfo.check_access(@folder, access) is :failed(cause) { fail io.error(@folder, cause) }
+  }
+}
+
+pub data NotRecorded { cause: io.Error }
+
+pub NotRecorded is Shown {
+  fn text(self) -> LogLine { "can't write the record: {@cause}" }
+}
+
+// It has no file in a game that isn't recorded.
+pub type Recorder { file: io.File? }
+
+pub fn Recorder.off() -> Recorder { Recorder { file: none } }
+
+// Marking orders the attempts of one second by their files' names, so the name has a finer time.
+fn Destination.create_file(self, opened: Moment) -> (Path, io.File) {
+  var stamp = opened.micros()
+  loop {
+    name = "{@student}-{stamp.zero_pad(16)}{record.extension}"
+    path: Path = "{@folder}/{name}"
+    stamp += 1
+    file = io.create_new(path, none) catch cause {
+      if cause.reason is :exists { continue }
+      fail NotRecorded { cause }
+    }
+
+    return (path, file)
+  }
+}
+
+// Puts a case that has just opened on record. If that fails, it leaves no file.
+pub fn Recorder.begin(destination: Destination?, case: Case) -> Recorder {
+  place = destination else return Recorder.off()
+  opened = Clock.now()
+  (path, file) = place.create_file(opened)
+  recorder = Recorder { file }
+
+  {
+    recorder.add([
+      :student(place.student),
+      :opened(opened),
+      :case(case.fault),
+      :turns(case.allowance),
+    ])
+    io.sync_parent(path) catch cause { fail NotRecorded { cause } }
+  } catch e {
+    as_cleanup(() => io.remove(path)) catch stuck { Log.line("detective: can't remove {stuck}") }
+    fail e
+  }
+
+  recorder
+}
+
+// The lines are on the disk when this returns.
+pub fn Recorder.add(self, lines: [Line]) {
+  file = @file else return
+  {
+    file.add(record.spell(lines))
+    file.sync()
+  } catch cause {
+    fail NotRecorded { cause }
+  }
+}
+
+// There's no accusation if the student gave up.
+pub fn Recorder.finish(self, accusation: Accusation?, seed: Size) {
+  @add([if accusation is some(made) { :accuse(made) } else { :quit }, :seed(seed)])
+}
