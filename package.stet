@@ -10,4 +10,5 @@ limits src/main.stet
   may read inbox
   may edit diary, ledger, report.pipe, results, spool.pipe, trace-*.log
   // A class's records.
+  may edit $--record
   may read $--marks

@@ -1,6 +1,7 @@
 // Runs a case. `watch` surveys the live processes.
 import io
 import system
+import tasks
 import ./answers
 import ./casefile { Case, Unfair }
 import ./casting { Cast }
@@ -9,6 +10,7 @@ import ./grading { Accusation }
 import ./layout { paragraph }
 import ./mystery { Question }
 import ./pages
+import ./recorder { Recorder }
 import ./survey { Survey }
 
 // A watch can be unlucky, as when it catches a leak starting over, so it's tried this often.
@@ -104,12 +106,34 @@ fn ask<E>(edit case: Case, question: Question, watch: fn() -> Survey fails E) ->
   fail Disturbed { question }
 }
 
+// Asks a question, and records what came of it before the student can see that.
+fn ask_on_record<E>(
+  edit case: Case,
+  question: Question,
+  recorder: Recorder,
+  watch: fn() -> Survey fails E,
+) -> Text {
+  page = ask(edit case, question, watch) catch e {
+    // A helper that's dying can spoil a look in many ways, and they all void the case. A signal
+    // mustn't, or Ctrl-C would buy another first try.
+    if e is not Mistake(_) and not tasks.is_canceled() {
+      recorder.add([:void]) catch unwritten { Log.line("detective: {unwritten}") }
+    }
+
+    fail e
+  }
+
+  recorder.add([:ask(question)])
+  page
+}
+
 fn show(page: Str) { io.write_stdout("{page}\n") }
 
 // Takes commands until the student accuses someone. Returns none if they quit, or the input ends.
 pub fn investigate<E>(
   edit case: Case,
   briefing: Str,
+  recorder: Recorder,
   watch: fn() -> Survey fails E,
 ) -> Accusation? {
   claim if succeeds and result is some(accusation) { accusation.cites_only_what_was_seen(case) }
@@ -140,7 +164,7 @@ pub fn investigate<E>(
     {
       match commands.parse((try line).utf8_lossy()) {
         :ask(question) => {
-          page = ask(edit case, question, watch)
+          page = ask_on_record(edit case, question, recorder, watch)
           show(page)
           notes.push(page)
         }

@@ -1,5 +1,6 @@
-import system { FakeStdin, FakeStdout }
+import system { FakeDisk, FakeStdin, FakeStdout }
 import ./mystery { Fault, Suspect }
+import ./recorder { Destination, NotRecorded }
 import ./samples { report_case, report_evidence, seen, shown_by, survey_showing }
 
 test "a case opens on the first watch that shows what was planted" (fault: Fault, seed: Int) {
@@ -56,7 +57,12 @@ fn printed() -> Text { Stdout.out.utf8_lossy() }
 fn play(typed: [u8]) -> Case {
   Stdin.input = copy typed
   var case = report_case([])
-  _ = investigate(edit case, "The briefing", () => survey_showing(report_evidence()))
+  _ = investigate(
+    edit case,
+    "The briefing",
+    Recorder.off(),
+    () => survey_showing(report_evidence()),
+  )
   case
 }
 
@@ -107,7 +113,7 @@ test "each prompt counts the turns left, however questions and free lines are mi
 test "an accusation is taken only once it cites what was observed" {
   Stdin.input = copy "pipes\naccuse courier 1 2\ncpu\naccuse courier 1 2\nwrites\n".bytes
   var case = report_case([])
-  accusation = investigate(edit case, "", () => survey_showing(report_evidence()))
+  accusation = investigate(edit case, "", Recorder.off(), () => survey_showing(report_evidence()))
   expect accusation == Accusation { accused: :courier, cited: [0, 1] }
   expect case.notebook.size == 2
   expect printed().count(Mistake.not_observed.advice) == 1
@@ -116,11 +122,66 @@ test "an accusation is taken only once it cites what was observed" {
 test "after the last answer nothing looks at the helpers, so tampering can't void the case" {
   Stdin.input = copy "pipes\nnotes\ncase\naccuse courier 1 2 3\n".bytes
   var case = report_case([:pipes, :cpu, :writes, :state, :locks]), watches = 0
-  accusation = investigate(edit case, "", () => {
+  accusation = investigate(edit case, "", Recorder.off(), () => {
     watches += 1
     tampered_survey()
   })
 
   expect watches == 0
   expect accusation is some(made) and grading.grade(case, made).points == 100
+}
+
+with Fs, Disk, FileInfo, FileControl = FakeDisk.new()
+
+fn begin_record(case: Case) -> Recorder {
+  io.make_folders("lab")
+  Recorder.begin(Destination { student: "ann", folder: "lab" }, case)
+}
+
+// Returns what follows the record's first four lines.
+fn recorded() -> Text {
+  text = io.read_text("lab/{io.list_names("lab")[0]}")
+  text.cut_text("turns 5\n").1 else panic("it has a heading")
+}
+
+test "only answers are recorded, and not free lines, mistakes or a question too many" {
+  Stdin.input = copy "{free_lines.join("\n")}\nASK Pipes\n{"cpu\n".repeat(5)}".bytes
+  var case = report_case([])
+  recorder = begin_record(case)
+  _ = investigate(edit case, "", recorder, () => survey_showing(report_evidence()))
+  expect recorded() == "ask pipes\n" + "ask cpu\n".repeat(4)
+}
+
+test "changed evidence is recorded as void alone" {
+  Stdin.input = copy "cpu\npipes\n".bytes
+  var case = report_case([])
+  recorder = begin_record(case)
+  expect investigate(edit case, "", recorder, tampered_survey) fails Disturbed { .. }
+  expect recorded() == "ask cpu\nvoid\n"
+}
+
+data TooBusy {}
+
+fn failing_watch() -> Survey { fail TooBusy {} }
+
+test "a watch that fails, as on a busy machine, is recorded as void" {
+  Stdin.input = copy "cpu\n".bytes
+  var case = report_case([])
+  recorder = begin_record(case)
+  expect investigate(edit case, "", recorder, failing_watch) fails TooBusy {}
+  expect recorded() == "void\n"
+}
+
+test "an answer that can't be recorded isn't shown, and doesn't make the record void" {
+  Stdin.input = copy "cpu\n".bytes
+  var case = report_case([])
+  recorder = begin_record(case)
+  Fs.free_bytes = 0
+  expect investigate(
+    edit case,
+    "",
+    recorder,
+    () => survey_showing(report_evidence()),
+  ) fails NotRecorded { .. }
+  expect recorded() == "" and not printed().contains("Observation")
 }

@@ -13,15 +13,29 @@ import ./marks
 import ./mystery { Fault }
 import ./pages
 import ./procfs { Unreadable }
+import ./record { Student }
+import ./recorder { Destination, Recorder }
 import ./survey
 
 // Starts a family of misbehaving processes. Find the culprit before your turns run out.
 data Arguments {
   options: Options,
-  marks: cli.File?,  // print the marks for the records in this folder, and play no case
-} where marks is none or options == no_options, "--marks takes no other option"
+  student: Student?,  // whose attempt this is, for --record
+  record: cli.File?,  // record the attempt in a new file in this folder
+  marks: cli.File?,   // print the marks for the records in this folder, and play no case
+}
+  where marks is none or (options == no_options and student is none and record is none),
+    "--marks takes no other option",
+    student is none or record is not none, "--student needs --record",
+    record is none or student is not none, "--record needs --student"
 
-Arguments is cli.Cli { marks as "--marks DIR" }
+Arguments is cli.Cli {
+  student as "--student NAME", record as "--record DIR", marks as "--marks DIR"
+}
+
+fn Arguments.destination(self) -> Destination? {
+  Destination { student: try @student, folder: (try @record).path() }
+}
 
 // The arguments that decide which game is dealt.
 data Options {
@@ -69,11 +83,11 @@ fn Options.replay(self, fault: Fault, seed: Size) -> Text {
 const fresh_seeds = 1_000_000
 
 // A student only gets a case that was planted in the helpers, and then seen there.
-claim before game.investigate(case, _, _) {
+claim before game.investigate(case, _, _, _) {
   last family.Family.watch returned seen and case.evidence == survey.evidence(seen)
 }
 
-claim before game.investigate(case, _, _) {
+claim before game.investigate(case, _, _, _) {
   last family.Family.launch(_, cast) returned _
     and case.fault == cast.fault
     and case.culprit == cast.culprit
@@ -82,15 +96,15 @@ claim before game.investigate(case, _, _) {
 
 // What's graded is the student's own accusation, on the case as they left it.
 claim before grading.grade(graded, accusation) {
-  any game.investigate(case, _, _) returned ending { graded == case and ending == accusation }
+  any game.investigate(case, _, _, _) returned ending { graded == case and ending == accusation }
 }
 
 // So the claim about the debrief, below, covers every case that's played.
 claim never uses game.investigate except [run_case]
 
-fn run_case(cast: Cast, allowance: Size) {
+fn run_case(cast: Cast, seed: Size, allowance: Size, destination: Destination?) {
   // A case that's played to its end gets its debrief, whatever else goes wrong.
-  claim after game.investigate(case, _, _) returned ending {
+  claim after game.investigate(case, _, _, _) returned ending {
     any debrief.page(graded, accusation) returned page {
       graded == case and accusation == ending and io.write_stdout(page.bytes) called
     }
@@ -100,14 +114,22 @@ fn run_case(cast: Cast, allowance: Size) {
   family.with_helpers(cast, helpers => {
     (opened, seen) = game.open_case(cast, allowance, () => helpers.watch())
     var case = copy opened
-    accusation = game.investigate(edit case, pages.briefing(opened, seen), () => helpers.watch())
-    io.write_stdout(debrief.page(case, accusation))
+    recorder = Recorder.begin(destination, opened)
+    accusation =
+      game.investigate(edit case, pages.briefing(opened, seen), recorder, () => helpers.watch())
+    page = debrief.page(case, accusation)
+    recorder.finish(accusation, seed) catch e {
+      io.write_stdout(page)
+      fail e
+    }
+
+    io.write_stdout(page)
   })
 
   io.write_stdout("\nAll the helpers have been stopped.\n")
 }
 
-fn play(options: Options) {
+fn play(options: Options, destination: Destination?) {
   // A student is short of turns only if no case that they could be given fits, and is told at once.
   claim (fails Unfair(:too_few_turns(_))) == every fault: Fault { not options.admit(fault) }
   claim if fails Unfair(:too_few_turns(_)) {
@@ -117,19 +139,19 @@ fn play(options: Options) {
   claim never uses Console except [io.write_stdout]
 
   // It isn't made to fit by swapping a case that they named, or by changing their turns.
-  claim before game.investigate(case, _, _) {
+  claim before game.investigate(case, _, _, _) {
     options.admit(case.fault) and if options.turns is some(turns) { case.allowance == turns }
   }
 
   seed = options.seed else Random.below(fresh_seeds)
   cast = casting.deal(options.choose_fault(seed), seed)
   allowance = options.allowance(cast.fault)
-  run_case(cast, allowance)
+  run_case(cast, seed, allowance, destination)
   io.write_stdout("To play this case again, use {options.replay(cast.fault, seed)}\n")
 }
 
-fn play_and_report(options: Options) -> u8 {
-  play(options) catch e {
+fn play_and_report(options: Options, destination: Destination?) -> u8 {
+  play(options, destination) catch e {
     // After a signal, a failure only says that some wait was cut short.
     if tasks.is_canceled() { return 1 }
 
@@ -165,9 +187,18 @@ fn main() -> u8 {
   arguments = cli.read<Arguments>("detective") catch e { return cli.report(e) }
   if arguments.marks is some(folder) { return marks.print(folder.path()) }
 
-  options = arguments.options
-  (exit_code, received) =
-    sockets.until_signal([:int, :term, :hup, :quit], 30s, () => play_and_report(options))
+  destination = arguments.destination()
+  if destination is some(place) {
+    place.check() catch e {
+      return io.report(2, "detective: --record needs a folder that can be written: {e}")
+    }
+  }
+
+  (exit_code, received) = sockets.until_signal(
+    [:int, :term, :hup, :quit],
+    30s,
+    () => play_and_report(arguments.options, destination),
+  )
   if received is some(signal) { Signals.exit_with_signal(signal) }
   exit_code
 }

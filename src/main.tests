@@ -241,8 +241,34 @@ test "marking refuses a folder that can't be listed, and any other option" with 
     needs = "--marks needs a folder that can be listed"
     expect_refusal("--marks nowhere", "{needs}: \"nowhere\": no such file or folder")
     expect_refusal("--marks lab/roster.txt", "{needs}: \"lab/roster.txt\": it isn't a folder")
-    for other in ["--case disk", "--seed 0", "--turns 4"] {
+    for other in [
+      "--case disk",
+      "--seed 0",
+      "--turns 4",
+      "--student ann",
+      "--record lab",
+      "--student ann --record lab",
+    ] {
       expect_refusal("--marks lab {other}", "--marks takes no other option (see --help)")
     }
+  })
+}
+
+test "recording needs both options, a good name and a folder" with scenarios {
+  scenarios.run(main, autostart: false, () => {
+    write_file("lab/roster.txt", "ann\n")
+    expect_refusal("--student ann", "--student needs --record (see --help)")
+    expect_refusal("--record lab", "--record needs --student (see --help)")
+    expect_refusal(
+      "--student Ann,Lee --record lab",
+      "--student: has to be 1 to 32 of a-z, 0-9, '.', '_' and '-', beginning with a letter or digit (see --help)",
+    )
+
+    needs = "--record needs a folder that can be written"
+    expect_refusal("--student ann --record nowhere", "{needs}: \"nowhere\": no such file or folder")
+    expect_refusal(
+      "--student ann --record lab/roster.txt",
+      "{needs}: \"lab/roster.txt\": it isn't a folder",
+    )
   })
 }

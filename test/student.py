@@ -79,15 +79,14 @@ COMPLAINTS = {
 
 
 class Game:
-    def __init__(self, *arguments):
+    def __init__(self, *arguments, **how):
         self.temp = os.path.abspath(tempfile.mkdtemp(dir="."))
         self.process = subprocess.Popen(
             [os.environ["PROGRAM"], *map(str, arguments)],
-            stdin=subprocess.PIPE,
-            stdout=subprocess.PIPE,
             stderr=subprocess.PIPE,
             bufsize=0,
             env={**os.environ, "TMPDIR": self.temp},
+            **{"stdin": subprocess.PIPE, "stdout": subprocess.PIPE, **how},
         )
 
     def read_page(self):
