@@ -1,0 +1,212 @@
+#!/usr/bin/env python3
+"""Real games leave the right records however they end, and those earn the points that were shown."""
+import fcntl
+import multiprocessing
+import os
+import pty
+import re
+import resource
+import signal
+import subprocess
+import sys
+import tempfile
+import termios
+import time
+from datetime import datetime
+from pathlib import Path
+
+sys.dont_write_bytecode = True
+from student import COMPLAINTS, SHOWS, SUSPECTS, Game, descendants, eventually, rows_of, state_of
+
+# The game would inherit these as ignored if this script were run in the background, or by nohup.
+for inherited in [signal.SIGINT, signal.SIGHUP]:
+    signal.signal(inherited, signal.SIG_DFL)
+
+os.environ["TZ"] = "EST5"
+PAYROLL = ["--case", "payroll", "--seed", 4]
+HEADING_SIZE = len("student ann\nopened 2027-01-08T09:30:00Z\ncase payroll\nturns 4\n")
+
+
+class Recorded(Game):
+    """Ann's game, recorded in a folder of its own."""
+
+    def __init__(self, options=PAYROLL, **how):
+        self.lab = Path(tempfile.mkdtemp(dir="."))
+        super().__init__(*options, "--student", "ann", "--record", self.lab, **how)
+
+    def file(self):
+        [file] = self.lab.iterdir()
+        return file
+
+    def after_heading(self):
+        return self.file().read_text().split("\n", 4)[4]
+
+    def limit_record(self, size):
+        resource.prlimit(self.process.pid, resource.RLIMIT_FSIZE, (size, size))
+        return f"detective: can't write the record: \"{self.file()}\": it's too large\n"
+
+
+def marks(lab):
+    table = subprocess.check_output([os.environ["PROGRAM"], "--marks", lab], text=True)
+    return table.splitlines()[1:]
+
+
+def each_line_is_there_before_its_page():
+    started = int(time.time())
+    game = Recorded(umask=0o026).begin()
+    form = r"student ann\nopened (\S+Z)\ncase payroll\nturns 4\n"
+    opened = re.fullmatch(form, game.file().read_text())[1]
+    assert started <= datetime.strptime(opened, "%Y-%m-%dT%H:%M:%S%z").timestamp() <= time.time()
+    assert re.fullmatch(r"ann-\d{16}\.case", game.file().name)
+    assert game.file().stat().st_mode & 0o777 == 0o640
+
+    game.say("locks")
+    assert game.after_heading() == "ask locks\n"
+    for line in ["notes", "lokcs", "accuse archiver 2", "state"]:
+        game.say(line)
+    assert game.after_heading() == "ask locks\nask state\n"
+
+    assert game.say("Accuse ARCHIVER 02,1 2").endswith("again, use --case payroll --seed 4\n")
+    game.expect_end(0)
+    assert game.after_heading() == "ask locks\nask state\naccuse archiver 2 1 2\nseed 4\n"
+    assert marks(game.lab) == ["ann,,100,,,,,100,1,0"]
+
+
+def each_complaint_earns_the_points_that_were_shown():
+    """The seeds are the game's own, and the student leaves one telltale uncited."""
+    games = {case: Recorded(["--case", case]) for case in COMPLAINTS}
+    for case, game in games.items():
+        game.begin().say("children")
+        standing = set(SUSPECTS)
+        for question, expected in COMPLAINTS[case].items():
+            rows = rows_of(game.say(question))
+            standing = {name for name in standing if SHOWS[question](rows[name]) == expected}
+        [culprit] = standing
+        [shown] = re.findall(r"(\d+) of 100 points", game.say(f"accuse {culprit} 1 3"))
+        game.expect_end(0)
+        cells = ",".join(shown if each == case else "" for each in COMPLAINTS)
+        assert marks(game.lab) == [f"ann,{cells},{shown},1,0"], game.file().read_text()
+
+
+def games_start_together_under_one_name():
+    lab = tempfile.mkdtemp(dir=".")
+    games = [Game(*PAYROLL, "--student", "ann", "--record", lab) for _ in range(8)]
+    for game in games:
+        game.begin().type("accuse archiver guess")
+    for game in games:
+        game.expect_end(0)
+    assert marks(lab) == ["ann,,25,,,,,25,8,0"]
+
+
+def giving_up_ends_with_the_seed():
+    for typed in [b"quit\n", b""]:
+        game = Recorded().begin()
+        game.process.stdin.write(typed)
+        game.process.stdin.close()
+        game.expect_end(0)
+        assert game.after_heading() == "quit\nseed 4\n"
+
+
+def tampering_ends_with_void():
+    for is_writable in [True, False]:
+        game = Recorded().begin()
+        unwritten = "" if is_writable else game.limit_record(HEADING_SIZE)
+        os.kill(game.pids["digest"], signal.SIGKILL)
+        assert eventually(lambda: state_of(game.pids["digest"]) == "Z")
+        game.say("locks")
+        game.expect_end(1, unwritten + "detective: the digest has died, so the case is void\n")
+        assert game.after_heading() == ("void\n" if is_writable else "")
+
+
+def a_signal_adds_no_ending():
+    for sent in [signal.SIGINT, signal.SIGHUP, signal.SIGTERM]:
+        for is_asking in [False, True]:
+            game = Recorded().begin()
+            if is_asking:
+                game.type("locks")
+                assert game.process.stdout.read(1) == b"\n"
+            game.process.send_signal(sent)
+
+            # Ctrl-C also ends whatever feeds a pipeline, and that mustn't pass for giving up.
+            game.process.stdin.close()
+            game.expect_end(-sent)
+            assert game.after_heading() == "", (sent, is_asking, game.after_heading())
+
+
+def a_closed_terminal_adds_no_ending():
+    window, terminal = pty.openpty()
+    game = Recorded(
+        stdin=terminal,
+        start_new_session=True,
+        preexec_fn=lambda: fcntl.ioctl(0, termios.TIOCSCTTY, 0),
+    ).begin()
+    os.close(terminal)
+    os.close(window)
+    game.expect_end(-signal.SIGHUP)
+    assert game.after_heading() == ""
+
+
+def a_closed_pipe_or_a_kill_adds_no_ending():
+    game = Recorded().begin()
+    game.process.stdout.close()
+    game.type("quit")
+    game.expect_end(1, "detective: \"standard output\": it's closed\n")
+    assert game.after_heading() == ""
+
+    game = Recorded().begin()
+    game.process.kill()
+    game.process.wait()
+    assert game.after_heading() == "" and marks(game.lab) == ["ann,,0,,,,,0,1,0"]
+
+
+def a_case_that_never_opens_leaves_no_file():
+    game = Recorded(["--turns", 1])
+    assert game.process.wait() == 2 and os.listdir(game.lab) == []
+
+    game = Recorded()
+    assert eventually(lambda: descendants(game.process.pid))
+    game.process.send_signal(signal.SIGINT)
+    assert game.process.wait() == -signal.SIGINT and os.listdir(game.lab) == []
+
+
+def is_the_payroll(pid):
+    return Path(f"/proc/{pid}/cmdline").read_bytes().startswith(b"payroll")
+
+
+def a_failed_write_stops_the_game():
+    # The limit comes once the last helper has started, so that none inherits it.
+    game = Recorded()
+    assert eventually(lambda: any(map(is_the_payroll, descendants(game.process.pid))))
+    resource.prlimit(game.process.pid, resource.RLIMIT_FSIZE, (20, 20))
+    assert game.read_page() == "Starting the suspects, and checking the evidence...\n\n"
+    assert game.process.wait() == 1 and b"can't write the record" in game.process.stderr.read()
+    assert os.listdir(game.lab) == []
+
+    game = Recorded().begin()
+    message = game.limit_record(HEADING_SIZE + 6)
+    assert game.say("locks") == "\n"
+    game.expect_end(1, message)
+    assert marks(game.lab) == ["ann,,0,,,,,0,1,0"]
+
+    game = Recorded().begin()
+    message = game.limit_record(HEADING_SIZE + len("accuse archiver guess\nseed 4"))
+    assert "PARTIAL CREDIT: 25 of 100" in game.say("accuse archiver guess")
+    game.expect_end(1, message)
+    assert marks(game.lab) == ["ann,,0,,,,,0,1,0"]
+
+
+with multiprocessing.get_context("fork").Pool(4) as pool:
+    checks = [
+        each_line_is_there_before_its_page,
+        each_complaint_earns_the_points_that_were_shown,
+        games_start_together_under_one_name,
+        giving_up_ends_with_the_seed,
+        tampering_ends_with_void,
+        a_closed_pipe_or_a_kill_adds_no_ending,
+        a_case_that_never_opens_leaves_no_file,
+        a_failed_write_stops_the_game,
+        a_signal_adds_no_ending,
+        a_closed_terminal_adds_no_ending,
+    ]
+    for outcome in [pool.apply_async(check) for check in checks]:
+        outcome.get()
