@@ -76,6 +76,7 @@ fn ask<E>(edit case: Case, question: Question, watch: fn() -> Survey fails E) ->
 
   claim case.continues(old case)
   claim if fails { case == old case }
+  claim answers.page.calls.size == if succeeds { 1 } else { 0 }
 
   // What's graded and what's shown both come from the latest watch.
   claim if succeeds {
@@ -113,6 +114,14 @@ fn ask_on_record<E>(
   recorder: Recorder,
   watch: fn() -> Survey fails E,
 ) -> Text {
+  claim case.continues(old case)
+  claim case.notebook.size == (old case).notebook.size + answers.page.calls.size
+
+  // Only an answer is recorded as a question, and only a look that went wrong as void.
+  claim before Recorder.add(_, lines) {
+    if ask returned _ { lines == [:ask(question)] } else { lines == [:void] and look called }
+  }
+
   page = ask(edit case, question, watch) catch e {
     // A helper that's dying can spoil a look in many ways, and they all void the case. A signal
     // mustn't, or Ctrl-C would buy another first try.
@@ -153,10 +162,17 @@ pub fn investigate<E>(
     last commands.parse returned typed and typed == :ask(question)
   }
 
+  // Nothing is printed while an answer is missing from the record, and none is recorded twice.
+  claim before io.write_stdout(_) {
+    Recorder.add.calls.size == answers.page.calls.size and Recorder.add never failed
+  }
+
   var notes = List<Text>()
   show(briefing)
   show(pages.help())
   loop {
+    invariant case.notebook.size == (old case).notebook.size + answers.page.calls.size
+
     io.write_stdout(pages.prompt(case))
     line = io.read_stdin_line(system.no_limit)
     show("")

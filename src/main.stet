@@ -94,15 +94,50 @@ claim before game.investigate(case, _, _, _) {
     and case.evidence == cast.evidence()
 }
 
-// What's graded is the student's own accusation, on the case as they left it.
-claim before grading.grade(graded, accusation) {
-  any game.investigate(case, _, _, _) returned ending { graded == case and ending == accusation }
-}
-
-// So the claim about the debrief, below, covers every case that's played.
+// So the claims below cover every case that's played, and every grade that a student is shown.
 claim never uses game.investigate except [run_case]
+claim never uses grading.grade except [run_case, marks.points]
 
 fn run_case(cast: Cast, seed: Size, allowance: Size, destination: Destination?) {
+  proved require cast == casting.deal(cast.fault, seed)
+
+  // What's graded is the student's own accusation, on the case as they left it.
+  claim before grading.grade(graded, accusation) {
+    any game.investigate(case, _, _, _) returned ending { graded == case and ending == accusation }
+  }
+
+  // The seed that's recorded deals the case that's played, so marking can deal it again.
+  claim before game.investigate(case, _, _, _) {
+    case.culprit == casting.deal(case.fault, seed).culprit
+      and case.evidence == casting.deal(case.fault, seed).evidence()
+  }
+
+  // The attempt is on record before its complaint is even laid out.
+  claim before pages.briefing(case, _) {
+    if destination is some(place) {
+      any Recorder.add(recorder, lines) returned _ {
+        recorder.is_on() and record.is_heading(lines, place.student, case.fault, case.allowance)
+      }
+    }
+  }
+
+  claim before Recorder.add(recorder, _) { recorder.is_on() == (destination is not none) }
+
+  // A seed or a suspect is recorded only after the case, as the ending that the student gave it.
+  claim before Recorder.add(_, lines) {
+    if any line in lines { line is :seed(_) | :accuse(_) | :quit } {
+      any game.investigate(_, _, _, _) returned ending { record.is_ending(lines, ending, seed) }
+    }
+  }
+
+  // That ending is written before the debrief, unless the write fails.
+  claim before io.write_stdout(_) {
+    every game.investigate(_, _, _, _) returned ending {
+      Recorder.add failed _
+        or (last Recorder.add(_, lines) returned _ and record.is_ending(lines, ending, seed))
+    }
+  }
+
   // A case that's played to its end gets its debrief, whatever else goes wrong.
   claim after game.investigate(case, _, _, _) returned ending {
     any debrief.page(graded, accusation) returned page {

@@ -5,7 +5,7 @@ import tasks
 import ./casefile { Case }
 import ./casting
 import ./grading { Accusation }
-import ./mystery { Fault, Observation }
+import ./mystery { Fault, Observation, Suspect }
 import ./record { Flaw, Record, Student }
 
 // The record tells of this case: its seed dealt the suspects, and its questions filled the
@@ -34,6 +34,26 @@ fn replay(record: Record, seed: Size) -> Case {
   case
 }
 
+// Two games that a record tells of differ only in answers that rule out nobody.
+proof fn rules_out_alike(record: Record, seed: Size, one: Case, other: Case) {
+  require tells_of(record, seed, one), tells_of(record, seed, other)
+  claim one.notebook.size == other.notebook.size
+  claim every at in 0..one.notebook.size {
+    every suspect: Suspect {
+      one.notebook[at].rules_out(one.fault, suspect)
+        == other.notebook[at].rules_out(other.fault, suspect)
+    }
+  }
+}
+
+proof fn graded_alike(record: Record, seed: Size, one: Case, other: Case, made: Accusation) {
+  require tells_of(record, seed, one), tells_of(record, seed, other)
+  require made.cites_only_what_was_seen(one), made.cites_only_what_was_seen(other)
+  claim grading.grade(one, made).points == grading.grade(other, made).points
+
+  rules_out_alike(record, seed, one, other)
+}
+
 fn points(record: Record) -> Int {
   // It's what the game gave, whatever the helpers were seen doing that had no bearing on the case.
   claim if record.ending is :accused(made, seed) {
@@ -45,7 +65,17 @@ fn points(record: Record) -> Int {
   }
 
   match record.ending {
-    :accused(made, seed) => grading.grade(replay(record, seed), made).points
+    :accused(made, seed) => {
+      case = replay(record, seed)
+      earned = grading.grade(case, made).points
+      prove every played: Case {
+        if tells_of(record, seed, played) { earned == grading.grade(played, made).points }
+      } by {
+        graded_alike(record, seed, case, played, made)
+      }
+
+      earned
+    }
     :quit | :void | :unfinished => 0
   }
 }

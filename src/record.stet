@@ -28,6 +28,19 @@ pub type Line =
   | seed(Size)
   | void
 
+pub spec fn is_heading(lines: [Line], student: Student, fault: Fault, allowance: Size) -> Bool {
+  lines is [:student(who), :opened(_), :case(dealt), :turns(turns)]
+    and who == student
+    and dealt == fault
+    and turns == allowance
+}
+
+pub spec fn is_ending(lines: [Line], accusation: Accusation?, seed: Size) -> Bool {
+  lines is [first, :seed(given)]
+    and given == seed
+    and if accusation is some(made) { first == :accuse(made) } else { first is :quit }
+}
+
 pub fn Line.spelling(self) -> Text {
   match self {
     :student(name) => "student {name}"

@@ -29,6 +29,8 @@ pub type Recorder { file: io.File? }
 
 pub fn Recorder.off() -> Recorder { Recorder { file: none } }
 
+pub spec fn Recorder.is_on(self) -> Bool { @file is not none }
+
 // Marking orders the attempts of one second by their files' names, so the name has a finer time.
 fn Destination.create_file(self, opened: Moment) -> (Path, io.File) {
   var stamp = opened.micros()
@@ -70,6 +72,12 @@ pub fn Recorder.begin(destination: Destination?, case: Case) -> Recorder {
 
 // The lines are on the disk when this returns.
 pub fn Recorder.add(self, lines: [Line]) {
+  claim if succeeds and @is_on() { io.File.sync returned _ }
+  claim before io.File.sync(_) { io.File.add returned _ }
+  claim before io.File.add(_, data) {
+    any record.spell(spelled) returned text { spelled == lines and data == text.bytes }
+  }
+
   file = @file else return
   {
     file.add(record.spell(lines))
