@@ -40,7 +40,7 @@ None.
 - The exit code is 0 for a case that was played to its end, whatever the score, 1 for one that couldn't open, was void, couldn't write its record or had a helper still alive 20 seconds after the kill, and 2 for a wrong option or too few `--turns`.
 
 ### Records
-- `--student` and `--record` go together. One alone, a bad name, or a folder that's missing or can't be written is a wrong option.
+- `--student` and `--record` go together. One alone, a bad name, or a folder that's missing or can't be written is a wrong option. The folder is tried by making an empty `.probe` file there and removing it at once.
 - Each case that opens gets a new file, and no other case does. Its name is the student's and the microsecond when it opened, so attempts within one second sort in the order that they opened.
 - The first four lines are on the disk before the complaint is shown, each `ask` before its answer, and the ending before the debrief.
 - An accusation is recorded in lower case with single spaces, and its citations in the order typed, repeats included.

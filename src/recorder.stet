@@ -1,6 +1,5 @@
 // Writes an attempt's record as the case is played.
 import io
-import unix { FileInfo }
 import ./casefile { Case }
 import ./grading { Accusation }
 import ./record { Line, Student }
@@ -8,14 +7,23 @@ import ./record { Line, Student }
 // Whose attempt it is, and where its record goes.
 pub data Destination { student: Student, folder: Path }
 
-// Fails if a record couldn't be made there. It leaves the folder untouched, and doesn't list it,
-// since a teacher may let students add files without seeing the others.
-pub fn Destination.check(self) {
-  found = io.stat(@folder) else fail io.error(@folder, :missing)
-  if found.kind != :folder { fail io.error(@folder, :not_folder) }
-  for access in [unix.Access.write, :execute] {
-    if FileInfo.check_access(@folder, access) is :failed(cause) { fail io.error(@folder, cause) }
+// Marking orders the attempts of one second by their files' names, so the name has a finer time.
+fn Destination.create_file(self, now: Moment, extension: Str) -> (Path, io.File) {
+  var stamp = now.micros()
+  loop {
+    name = "{@student}-{stamp.zero_pad(16)}{extension}"
+    path: Path = "{@folder}/{name}"
+    stamp += 1
+    file = io.create_new(path, none) catch io.Error { reason: :exists, .. } { continue }
+    return (path, file)
   }
+}
+
+// Fails if a record couldn't be made there. Only trying can tell: /proc's permissions let root in.
+// It doesn't list the folder, since a teacher may let students add files without seeing the others.
+pub fn Destination.check(self) {
+  path = @create_file(Clock.now(), ".probe").0 catch e { fail io.error(@folder, e.reason) }
+  io.remove(path, durable: false)
 }
 
 pub data NotRecorded { cause: io.Error }
@@ -31,27 +39,14 @@ pub fn Recorder.off() -> Recorder { Recorder { file: none } }
 
 pub spec fn Recorder.is_on(self) -> Bool { @file is not none }
 
-// Marking orders the attempts of one second by their files' names, so the name has a finer time.
-fn Destination.create_file(self, opened: Moment) -> (Path, io.File) {
-  var stamp = opened.micros()
-  loop {
-    name = "{@student}-{stamp.zero_pad(16)}{record.extension}"
-    path: Path = "{@folder}/{name}"
-    stamp += 1
-    file = io.create_new(path, none) catch cause {
-      if cause.reason is :exists { continue }
-      fail NotRecorded { cause }
-    }
-
-    return (path, file)
-  }
-}
-
 // Puts a case that has just opened on record. If that fails, it leaves no file.
 pub fn Recorder.begin(destination: Destination?, case: Case) -> Recorder {
   place = destination else return Recorder.off()
   opened = Clock.now()
-  (path, file) = place.create_file(opened)
+  (path, file) = place.create_file(opened, record.extension) catch cause {
+    fail NotRecorded { cause }
+  }
+
   recorder = Recorder { file }
 
   {

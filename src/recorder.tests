@@ -64,6 +64,6 @@ test "a folder is checked without leaving anything in it" {
   place.check()
   expect io.list_names("lab").is_empty()
 
-  FileInfo.check_access.answer_next(:failed(:denied))
+  Fs.denied = ["lab"]
   expect place.check() fails io.Error { reason: :denied, .. }
 }

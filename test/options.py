@@ -97,5 +97,5 @@ with ThreadPoolExecutor(12) as students:
     for game in games:
         game.result()
 
-for options in ["--case murder", "--seed -1", "--turns many", "--hint"]:
+for options in ["--case murder", "--seed -1", "--turns many", "--hint", "--record /proc --student a"]:
     a_wrong_option_starts_nothing(options)
