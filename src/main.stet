@@ -100,6 +100,7 @@ claim never uses grading.grade except [run_case, marks.points]
 
 fn run_case(cast: Cast, seed: Size, allowance: Size, destination: Destination?) {
   proved require cast == casting.deal(cast.fault, seed)
+  claim if fails Unfair(:too_few_turns(_)) { cast.fault.telltales().size > allowance }
 
   // What's graded is the student's own accusation, on the case as they left it.
   claim before grading.grade(graded, accusation) {
