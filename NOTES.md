@@ -1,7 +1,7 @@
 # Notes
 
 ## Open questions about the spec
-None.
+- Is it right that `--without` also leaves out each complaint whose known solution asks a left-out question? The ticket lets it go with any option, but `--case report --without pipes` can't earn full credit, which breaks rule 2. So that's refused, and with no `--case` another complaint is dealt. It goes by the complaint, whatever the seed. Some seeds of `payroll` without `state`, `memory` without `memory`, `battery` without `cpu` and `disk` without `writes` could still be solved, because a stopped process does no work. They're refused too, since the solution in their debrief would answer the left-out question.
 
 ## Rules that must always hold
 1. I'm never given a case whose telltale evidence wasn't seen in the running processes first.
@@ -16,6 +16,7 @@ None.
 10. An untouched, finished record earns exactly the points that I was shown.
 11. Once I've seen a recorded case's complaint, my attempt is on record, however the game ends.
 12. Until my case ends, its record gives away neither the seed nor the culprit.
+13. A question that I've left out is never offered or answered, and never costs a turn.
 
 ## Other rules
 - Each complaint states two or three facts about the culprit, such as "it holds the pipe" and "it isn't sending". An observation rules out a suspect whose answer contradicts one of them, directly or because a stopped process does no work. Any other question rules out nobody.
@@ -24,7 +25,7 @@ None.
 - A debugger on a helper counts as tampering. strace or gdb on a stopped suspect changes its state from T to t, so asking `state` then voids the case, if that answer matters to it.
 - A helper's death after the last answer doesn't void the case, even the culprit's. Only a question looks at the helpers, so the accusation is graded as usual.
 - A shared seed is for practice. Whoever has it can type `quit` and read the solution.
-- Seeds whose usual complaint doesn't fit the turns are spread evenly over the complaints that do.
+- Seeds whose usual complaint doesn't fit the turns, or needs a left-out question, are spread evenly over the complaints that remain.
 - A refusal for too few turns prints nothing on standard output. It says "this case needs at least N turns" of a named case, and otherwise "every case needs at least 2 turns", whatever the seed.
 - Asking a question again takes a fresh look, and costs another turn.
 - A question watches the processes for one second. If what it sees doesn't match the verified evidence, it watches again, up to eight times in all, for the same one turn.
@@ -32,12 +33,18 @@ None.
 - An accusation is final, so one that cites nothing has to be typed as `accuse NAME guess`. You can still read your notes and accuse when you have no turns left.
 - Quitting, or the end of the input, earns no credit and shows the solution. Ctrl-C shows nothing.
 - The seed is shown only after the case, so that it can't be used to look up the answer first. A void case doesn't show it.
-- The closing line names the complaint that was really dealt, and its seed. It ends with `--turns` whenever that was given, even if it equals the default. It leaves out `--student` and `--record`.
+- The closing line names the complaint that was really dealt, and its seed. Then comes `--turns` whenever that was given, even if it equals the default, and last any `--without`, with each question once, in the order of `help`. It leaves out `--student` and `--record`.
 - An innocent that's sending, or holds a lock, keeps that up until the case ends, so that the evidence holds still. The complaints say that it would finish in time.
 - A helper uses at most about a seventh of a core and 25 MiB of memory. A leak starts over at 2 MiB, and a deleted file at 1 MiB. There's no time limit on a case.
 - The debrief is printed just before the helpers are stopped. A helper that a debugger holds is killed like the rest, and stays a zombie until the debugger lets go.
 - The helpers' files are in a private folder under $TMPDIR or /tmp. It's removed at the end, unless the game is killed outright.
-- The exit code is 0 for a case that was played to its end, whatever the score, 1 for one that couldn't open, was void, couldn't write its record or had a helper still alive 20 seconds after the kill, and 2 for a wrong option or too few `--turns`.
+- The exit code is 0 for a case that was played to its end, whatever the score, 1 for one that couldn't open, was void, couldn't write its record or had a helper still alive 20 seconds after the kill, and 2 for a wrong option, too few `--turns` or a `--without` that leaves no case to deal.
+
+### Left-out questions
+- `--without` takes questions in lower case, joined by commas with no spaces. An empty list, an empty item or any other word is a wrong option. If it's given more than once, all of its lists count.
+- Asking a left-out question says that it isn't part of this lab, even with no turns left. That's free, looks at no helper and isn't recorded. A line with several questions is still told to ask one at a time.
+- Too few turns are refused first, in the same words with or without it. Otherwise, if the named case or every case that fits the turns needs a left-out question, the refusal names `--without`. It starts no helper, and prints nothing on standard output.
+- A record doesn't say what was left out, so marking doesn't check that a student gave `--without`.
 
 ### Records
 - `--student` and `--record` go together. One alone, a bad name, or a folder that's missing or can't be written is a wrong option. The folder is tried by making an empty `.probe` file there and removing it at once.
