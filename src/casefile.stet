@@ -10,6 +10,8 @@ pub type Case {
   pub readonly fault: Fault,
   pub readonly culprit: Suspect,
   pub readonly allowance: Size,
+  // The questions that aren't part of this lab.
+  pub readonly left_out: List<Question>,
   // The answers when the case opened, and the telltale ones among them.
   pub readonly evidence: Evidence,
   pub readonly solution: List<Observation>,
@@ -28,8 +30,11 @@ pub type Case {
     @fault.is_telltale(step.question) and agrees(@fault, @evidence, step)
   }
   claim every noted in @notebook { agrees(@fault, @evidence, noted) }
+  // The student never has an answer to a left-out question, and doesn't need one.
+  claim every noted in @notebook { not @left_out.has(noted.question) }
+  claim every step in @solution { not @left_out.has(step.question) }
 
-pub type Unfair = inconclusive | too_few_turns(Size)
+pub type Unfair = inconclusive | too_few_turns(Size) | too_few_questions
 
 fn observation_in(evidence: Evidence, question: Question) -> Observation {
   Observation { question, answer: evidence[Int(question)] }
@@ -60,13 +65,24 @@ spec fn singles_out(fault: Fault, evidence: Evidence, culprit: Suspect) -> Bool 
   }
 }
 
-// Opens a case, if the evidence singles out the culprit within the allowance.
-pub fn Case.open(fault: Fault, culprit: Suspect, evidence: Evidence, allowance: Size) -> Case {
-  claim succeeds == (singles_out(fault, evidence, culprit) and fault.telltales().size <= allowance)
+// Opens a case, if the evidence singles out the culprit within the allowance, and without the
+// questions that are left out.
+pub fn Case.open(
+  fault: Fault,
+  culprit: Suspect,
+  evidence: Evidence,
+  allowance: Size,
+  left_out: [Question] = [],
+) -> Case {
+  claim succeeds
+    == (singles_out(fault, evidence, culprit)
+      and fault.telltales().size <= allowance
+      and not fault.needs_any(left_out))
   claim if succeeds {
     result.fault == fault
       and result.culprit == culprit
       and result.allowance == allowance
+      and result.left_out == left_out
       and result.notebook.is_empty()
       and result.evidence == evidence
   }
@@ -76,7 +92,8 @@ pub fn Case.open(fault: Fault, culprit: Suspect, evidence: Evidence, allowance: 
     Suspect.all.all(suspect => is_ruled_out(fault, solution, suspect) == (suspect != culprit))
   if not is_conclusive or not points_to(fault, evidence, culprit) { fail Unfair.inconclusive }
   if solution.size > allowance { fail Unfair.too_few_turns(solution.size) }
-  Case { fault, culprit, allowance, evidence, solution }
+  if fault.needs_any(left_out) { fail Unfair.too_few_questions }
+  Case { fault, culprit, allowance, left_out, evidence, solution }
 }
 
 pub fn Case.turns_left(self) -> Int {
@@ -85,11 +102,19 @@ pub fn Case.turns_left(self) -> Int {
   @allowance - @notebook.size
 }
 
+// The questions that the student is offered.
+pub fn Case.questions(self) -> List<Question> {
+  claim every question: Question { result.has(question) == not @left_out.has(question) }
+
+  Question.all.filter(question => not @left_out.has(question))
+}
+
 // It's the same case, and its notebook has only been added to.
 pub spec fn Case.continues(self, earlier: Case) -> Bool {
   @fault == earlier.fault
     and @culprit == earlier.culprit
     and @allowance == earlier.allowance
+    and @left_out == earlier.left_out
     and @evidence == earlier.evidence
     and @solution == earlier.solution
     and @notebook.size >= earlier.notebook.size
@@ -104,6 +129,7 @@ pub fn Case.agrees_with(self, observation: Observation) -> Bool {
 // Spends a turn on an observation.
 pub fn Case.record(edit self, observation: Observation) {
   proved require @turns_left() > 0, @agrees_with(observation)
+  proved require not @left_out.has(observation.question)
   claim self == Case { ..old self, notebook: old @notebook + [observation] }
   claim @turns_left() == (old self).turns_left() - 1
 

@@ -9,6 +9,14 @@ test "a case doesn't open unless its solution fits the allowance" {
   expect Case.open(:report, :courier, report_evidence(), each(0, 2)) fails :too_few_turns(3)
 }
 
+test "a case doesn't open if its solution asks a left-out question" {
+  needed = each(Question.pipes, :cpu, :writes)
+  expect Case.open(:report, :courier, report_evidence(), 5, [
+    :locks,
+    needed,
+  ]) fails :too_few_questions
+}
+
 test "a case doesn't open if the evidence clears the culprit" {
   var evidence = report_evidence()
   evidence[Int(Question.pipes)] = shown_by([:archiver, :backup])

@@ -8,6 +8,7 @@ pub type Command = ask(Question) | accuse(Accusation) | notes | briefing | help 
 pub table Mistake | advice: Str {
   unknown         | "That isn't a question or a command. Type help to list them."
   one_at_a_time   | "Ask one question at a time, by its name alone."
+  left_out        | "That question isn't part of this lab. Type help to list the ones that are."
   no_turns_left   | "You have no turns left. Reread your notes, and accuse someone."
   not_a_suspect   | "Name one of the suspects after accuse. Type case to list them."
   no_evidence     | "Cite your observations by their numbers after the name, or write guess there."

@@ -85,14 +85,19 @@ fn ask<E>(edit case: Case, question: Question, watch: fn() -> Survey fails E) ->
       and answers.page(case.notebook.size, question, seen) returned result
   }
 
-  // A question is refused only when the turns have run out, or eight watches all disagreed.
-  claim (fails Mistake(_)) == ((old case).turns_left() == 0)
+  // A left-out question is refused as that, whatever turns are left, and nothing is looked at.
+  claim (fails Mistake(:left_out)) == (old case).left_out.has(question)
+  claim if (old case).left_out.has(question) { look never called }
+
+  // Any other is refused only when the turns have run out, or eight watches all disagreed.
+  claim (fails Mistake(_)) == ((old case).left_out.has(question) or (old case).turns_left() == 0)
   claim look.calls.size <= 8
   claim if fails Disturbed(_) {
     look.calls.size == 8
       and every look returned seen { not case.agrees_with(survey.observe(seen, question)) }
   }
 
+  if case.left_out.has(question) { fail Mistake.left_out }
   if case.turns_left() == 0 { fail Mistake.no_turns_left }
 
   for _ in 0..max_watches {
@@ -162,6 +167,12 @@ pub fn investigate<E>(
     last commands.parse returned typed and typed == :ask(question)
   }
 
+  // Whatever is typed, a left-out question gets no answer, and no line in the record.
+  claim before answers.page(_, question, _) { not (old case).left_out.has(question) }
+  claim before Recorder.add(_, lines) {
+    every question in (old case).left_out { not lines.has(:ask(question)) }
+  }
+
   // Nothing is printed while an answer is missing from the record, and none is recorded twice.
   claim before io.write_stdout(_) {
     Recorder.add.calls.size == answers.page.calls.size and Recorder.add never failed
@@ -169,7 +180,7 @@ pub fn investigate<E>(
 
   var notes = List<Text>()
   show(briefing)
-  show(pages.help())
+  show(pages.help(case))
   loop {
     invariant case.notebook.size == (old case).notebook.size + answers.page.calls.size
 
@@ -190,7 +201,7 @@ pub fn investigate<E>(
         }
         :notes => show(pages.notes(notes))
         :briefing => show(briefing)
-        :help => show(pages.help())
+        :help => show(pages.help(case))
         :quit => return none
         :blank => {}
       }

@@ -54,9 +54,9 @@ with Stdin = FakeStdin.new(""), Stdout = FakeStdout.new()
 fn printed() -> Text { Stdout.out.utf8_lossy() }
 
 // Plays the sample case with this input, and returns the case as it was left.
-fn play(typed: [u8]) -> Case {
+fn play(typed: [u8], left_out: [Question] = []) -> Case {
   Stdin.input = copy typed
-  var case = report_case([])
+  var case = report_case([], left_out)
   _ = investigate(
     edit case,
     "The briefing",
@@ -131,6 +131,40 @@ test "after the last answer nothing looks at the helpers, so tampering can't voi
   expect accusation is some(made) and grading.grade(case, made).points == 100
 }
 
+const not_in_lab = "That question isn't part of this lab. Type help to list the ones that are.\n"
+
+test "both lists of questions omit those that are left out, and keep their order" {
+  _ = play("help\n", left_out: [:children, :locks, :children])
+  output = printed()
+  listed =
+    output.lines().filter(line => line.ends_with("?")).map(line => "{line.trim().cut(' ').0}")
+  offered: List<Text> = ["pipes", "files", "state", "cpu", "memory", "reads", "writes"]
+  expect listed == offered + offered
+}
+
+test "a left-out question is free, however it's typed" {
+  typed = each("locks", "LOCKS", "ask locks", "  Ask,\tLocks, ")
+  expect play("{typed}\n", left_out: [:locks]).turns_left() == 5
+  expect printed().ends_with("[5 turns left] > \n{not_in_lab}\n[5 turns left] > \n")
+}
+
+test "a left-out question gets the same reply with no turns left" {
+  _ = play("{"cpu\n".repeat(5)}locks\n", left_out: [:locks])
+  expect printed().ends_with("[0 turns left] > \n{not_in_lab}\n[0 turns left] > \n")
+}
+
+test "the student gets the first five answers that aren't left out" (
+  asked: List<Question>,
+  unwanted: List<Question>,
+) {
+  left_out = unwanted.filter(question => question is not :pipes | :cpu | :writes)
+  allowed = asked.filter(question => not left_out.has(question))
+  case = play(asked.map(question => "{question.name}\n").join(""), left_out)
+  expect case.notebook == allowed.first_items(5).map(question => seen(question))
+  expect printed().count(not_in_lab) == asked.size - allowed.size
+  expect left_out.all(question => not printed().contains(question.wording))
+}
+
 with Fs, Disk, FileInfo, FileControl = FakeDisk.new()
 
 fn begin_record(case: Case) -> Recorder {
@@ -170,6 +204,14 @@ test "a watch that fails, as on a busy machine, is recorded as void" {
   recorder = begin_record(case)
   expect investigate(edit case, "", recorder, failing_watch) fails TooBusy {}
   expect recorded() == "void\n"
+}
+
+test "a left-out question makes no watch, and adds nothing to the record" {
+  Stdin.input = copy "locks\n".bytes
+  var case = report_case([], left_out: [:locks])
+  recorder = begin_record(case)
+  expect investigate(edit case, "", recorder, failing_watch) is none
+  expect recorded() == ""
 }
 
 test "an answer that can't be recorded isn't shown, and doesn't make the record void" {

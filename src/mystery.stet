@@ -56,6 +56,11 @@ pub fn Fault.telltales(self) -> List<Question> {
   Question.all.filter(question => @is_telltale(question))
 }
 
+// Whether the known solution asks one of these questions.
+pub fn Fault.needs_any(self, questions: [Question]) -> Bool {
+  questions.any(question => @is_telltale(question))
+}
+
 // Whether each suspect shows a sign, in the order of `Suspect.all`.
 pub type Answer = [Bool; suspect_count]
 

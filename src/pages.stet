@@ -1,7 +1,7 @@
 // The text that the student reads.
 import ./casefile { Case }
 import ./layout { columns, paragraph }
-import ./mystery { Question, suspect_count }
+import ./mystery { suspect_count }
 import ./story
 import ./survey { Survey }
 
@@ -25,8 +25,8 @@ pub fn briefing(case: Case, seen: Survey) -> Text {
   ].join("\n")
 }
 
-pub fn help() -> Text {
-  questions: List<List<Text>> = Question.all.map(question => [question.name, question.wording])
+pub fn help(case: Case) -> Text {
+  questions: List<List<Text>> = case.questions().map(question => [question.name, question.wording])
   free_commands: List<List<Text>> = [
     ["accuse NAME 1 2", "End the case, citing observations by their numbers."],
     ["notes", "Read your observations again."],

@@ -26,8 +26,11 @@ pub fn seen(question: Question) -> Observation {
 }
 
 // Returns that case, with five turns, after these questions have been asked.
-pub fn report_case(asked: [Question]) -> Case {
-  var case = Case.open(:report, :courier, report_evidence(), 5) catch _ { panic("it's fair") }
+pub fn report_case(asked: [Question], left_out: [Question] = []) -> Case {
+  var case = Case.open(:report, :courier, report_evidence(), 5, left_out) catch _ {
+    panic("it's fair")
+  }
+
   for question in asked { case.record(seen(question)) }
   case
 }
