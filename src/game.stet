@@ -26,7 +26,12 @@ fn look<E>(watch: fn() -> Survey fails E) -> Survey { watch() }
 pub data NotVerified {}
 
 // Opens the case once a survey shows each helper's planted signs, and no others.
-pub fn open_case<E>(cast: Cast, allowance: Size, watch: fn() -> Survey fails E) -> (Case, Survey) {
+pub fn open_case<E>(
+  cast: Cast,
+  allowance: Size,
+  left_out: [Question],
+  watch: fn() -> Survey fails E,
+) -> (Case, Survey) {
   // The evidence is what the latest watch saw, and that's what was planted.
   claim if succeeds {
     last look returned seen
@@ -39,11 +44,13 @@ pub fn open_case<E>(cast: Cast, allowance: Size, watch: fn() -> Survey fails E) 
     result.0.fault == cast.fault
       and result.0.culprit == cast.culprit
       and result.0.allowance == allowance
+      and result.0.left_out == left_out
       and result.0.notebook.is_empty()
   }
 
   // A case that fits its allowance is never refused for too few turns.
   claim if fails Unfair(:too_few_turns(_)) { cast.fault.telltales().size > allowance }
+  claim if fails Unfair(:too_few_questions) { cast.fault.needs_any(left_out) }
 
   // It gives up on the helpers only after eight watches, none of which saw what was planted.
   claim look.calls.size <= 8
@@ -55,7 +62,7 @@ pub fn open_case<E>(cast: Cast, allowance: Size, watch: fn() -> Survey fails E) 
     seen = look(watch)
     evidence = survey.evidence(seen)
     if evidence == cast.evidence() {
-      return (Case.open(cast.fault, cast.culprit, evidence, allowance), seen)
+      return (Case.open(cast.fault, cast.culprit, evidence, allowance, left_out), seen)
     }
   }
 

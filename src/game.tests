@@ -6,7 +6,7 @@ import ./samples { report_case, report_evidence, seen, shown_by, survey_showing 
 test "a case opens on the first watch that shows what was planted" (fault: Fault, seed: Int) {
   cast = casting.deal(fault, seed)
   var watches = 0
-  (case, _) = open_case(cast, 5, () => {
+  (case, _) = open_case(cast, 5, [], () => {
     watches += 1
     survey_showing(if watches < 3 { [[false; 6]; 9] } else { cast.evidence() })
   })
@@ -23,7 +23,7 @@ test "a case stays shut if any one sign isn't as it was planted" (
   cast = casting.deal(fault, seed)
   var live = cast.evidence()
   live[Int(question)][Int(suspect)] = not live[Int(question)][Int(suspect)]
-  expect open_case(cast, 5, () => survey_showing(live)) fails NotVerified {}
+  expect open_case(cast, 5, [], () => survey_showing(live)) fails NotVerified {}
 }
 
 // The courier has let go of the pipe.

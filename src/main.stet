@@ -1,6 +1,7 @@
 import cli
 import io
 import sockets
+import system
 import tasks
 import ./casefile { Unfair }
 import ./casting { Cast }
@@ -10,9 +11,10 @@ import ./game { Disturbed, NotVerified }
 import ./grading
 import ./helper
 import ./marks
-import ./mystery { Fault }
+import ./mystery { Fault, Question }
 import ./pages
 import ./procfs { Unreadable }
+import ./question_list { QuestionList }
 import ./record { Student }
 import ./recorder { Destination, Recorder }
 import ./survey
@@ -40,27 +42,46 @@ fn Arguments.destination(self) -> Destination? {
 // The arguments that decide which game is dealt.
 data Options {
   case: Fault?,  // which complaint to investigate, if not one at random
-  seed: Size?,   // the same seed deals the same case, so that a class can share one
+  seed: Size?,  // the same seed deals the same case, so that a class can share one
   turns: Size?,  // how many questions may be asked, if not two more than the case needs
+  without: List<QuestionList>,  // leave out these questions, and the cases that need them
 }
 
-Options is cli.Cli { case as "--case" }
+Options is cli.Cli { case as "--case", without as "--without LIST" }
 
-const no_options = Options { case: none, seed: none, turns: none }
+const no_options = Options { case: none, seed: none, turns: none, without: [] }
+
+spec fn Options.leave_out(self, question: Question) -> Bool {
+  any list in @without { list.questions.has(question) }
+}
+
+// Each of them once, in the order that `help` has.
+fn Options.left_out(self) -> List<Question> {
+  claim every question: Question { result.has(question) == @leave_out(question) }
+
+  Question.all.filter(question => @without.any(list => list.questions.has(question)))
+}
 
 // The options leave this complaint open, and turns enough for its known solution.
 spec fn Options.admit(self, fault: Fault) -> Bool {
   (@case is none or @case == fault) and if @turns is some(turns) { fault.telltales().size <= turns }
 }
 
+// They also leave every question that the solution asks.
+spec fn Options.can_deal(self, fault: Fault) -> Bool {
+  @admit(fault) and every question in fault.telltales() { not @leave_out(question) }
+}
+
 fn Options.allowance(self, fault: Fault) -> Size {
   @turns else (fault.telltales().size + game.spare_turns)
 }
 
-// Picks a complaint that fits the turns. If none does, fails with the fewest turns that would do.
+// Picks a complaint that fits the turns, and needs no left-out question. If none fits the turns,
+// fails with the fewest that would do.
 fn Options.choose_fault(self, seed: Size) -> Fault {
-  claim fails == every fault: Fault { not @admit(fault) }
-  claim if succeeds { @admit(result) }
+  claim fails == every fault: Fault { not @can_deal(fault) }
+  claim (fails Unfair(:too_few_turns(_))) == every fault: Fault { not @admit(fault) }
+  claim if succeeds { @can_deal(result) }
 
   offered = Fault.all.filter(fault => @case is none or @case == fault)
   fitting = offered.filter(fault => fault.telltales().size <= @allowance(fault))
@@ -69,13 +90,28 @@ fn Options.choose_fault(self, seed: Size) -> Fault {
     fail Unfair.too_few_turns(fewest)
   }
 
-  casting.draw_fault(seed, fitting)
+  solvable = fitting.filter(fault => not fault.needs_any(@left_out()))
+  if solvable.is_empty() { fail Unfair.too_few_questions }
+  casting.draw_fault(seed, solvable)
+}
+
+// Says why --without leaves no case to deal.
+fn Options.lack_of_questions(self) -> LogLine {
+  if @case is some(fault) {
+    needed = @left_out().filter(question => fault.is_telltale(question))
+    "this case needs {system.unquoted_line(question_list.spell(needed))}, which --without leaves out"
+  } else if @turns is none {
+    "every case needs a question that --without leaves out"
+  } else {
+    "every case that fits the turns needs a question that --without leaves out"
+  }
 }
 
 // The command line that deals this game again.
 fn Options.replay(self, fault: Fault, seed: Size) -> Text {
   var line = "--case {fault.name} --seed {seed}"
   if @turns is some(turns) { line.add(" --turns {turns}") }
+  if not @without.is_empty() { line.add(" --without {question_list.spell(@left_out())}") }
   line
 }
 
@@ -98,9 +134,16 @@ claim before game.investigate(case, _, _, _) {
 claim never uses game.investigate except [run_case]
 claim never uses grading.grade except [run_case, marks.points]
 
-fn run_case(cast: Cast, seed: Size, allowance: Size, destination: Destination?) {
+fn run_case(
+  cast: Cast,
+  seed: Size,
+  allowance: Size,
+  left_out: [Question],
+  destination: Destination?,
+) {
   proved require cast == casting.deal(cast.fault, seed)
   claim if fails Unfair(:too_few_turns(_)) { cast.fault.telltales().size > allowance }
+  claim if fails Unfair(:too_few_questions) { cast.fault.needs_any(left_out) }
 
   // What's graded is the student's own accusation, on the case as they left it.
   claim before grading.grade(graded, accusation) {
@@ -148,7 +191,7 @@ fn run_case(cast: Cast, seed: Size, allowance: Size, destination: Destination?) 
 
   io.write_stdout("Starting the suspects, and checking the evidence...\n\n")
   family.with_helpers(cast, helpers => {
-    (opened, seen) = game.open_case(cast, allowance, () => helpers.watch())
+    (opened, seen) = game.open_case(cast, allowance, left_out, () => helpers.watch())
     var case = copy opened
     recorder = Recorder.begin(destination, opened)
     accusation =
@@ -172,6 +215,14 @@ fn play(options: Options, destination: Destination?) {
     helper.start never called and io.write_stdout never called
   }
 
+  // They're short of questions only if each case that does fit needs one that's left out.
+  claim (fails Unfair(:too_few_questions))
+    == ((any fault: Fault { options.admit(fault) })
+      and every fault: Fault { not options.can_deal(fault) })
+  claim if fails Unfair(:too_few_questions) {
+    helper.start never called and io.write_stdout never called
+  }
+
   claim never uses Console except [io.write_stdout]
 
   // It isn't made to fit by swapping a case that they named, or by changing their turns.
@@ -179,10 +230,15 @@ fn play(options: Options, destination: Destination?) {
     options.admit(case.fault) and if options.turns is some(turns) { case.allowance == turns }
   }
 
+  // The case leaves out just the questions that the options do.
+  claim before game.investigate(case, _, _, _) {
+    every question: Question { case.left_out.has(question) == options.leave_out(question) }
+  }
+
   seed = options.seed else Random.below(fresh_seeds)
   cast = casting.deal(options.choose_fault(seed), seed)
   allowance = options.allowance(cast.fault)
-  run_case(cast, seed, allowance, destination)
+  run_case(cast, seed, allowance, options.left_out(), destination)
   io.write_stdout("To play this case again, use {options.replay(cast.fault, seed)}\n")
 }
 
@@ -196,6 +252,7 @@ fn play_and_report(options: Options, destination: Destination?) -> u8 {
         io.report(2, "detective: every case needs at least {needed} turns")
       Unfair(:too_few_turns(needed)) =>
         io.report(2, "detective: this case needs at least {needed} turns")
+      Unfair(:too_few_questions) => io.report(2, "detective: {options.lack_of_questions()}")
       Unfair(:inconclusive) | NotVerified(_) =>
         io.report(1, "detective: no case was opened, as its evidence didn't show up in /proc")
       Disturbed(disturbed) => io.report(

@@ -21,7 +21,7 @@ test "a named case that doesn't fit the turns is refused, and not swapped" with 
 }
 
 fn dealt(seed: Size, turns: Size?) -> Fault {
-  Options { case: none, seed, turns }.choose_fault(seed)
+  Options { ..no_options, seed, turns }.choose_fault(seed)
 }
 
 // Classes have shared these seeds, so what they deal mustn't change.
@@ -53,19 +53,99 @@ test "the seeds of a complaint that doesn't fit are spread evenly over those tha
   }
 }
 
+fn parse_options(line: Str) -> Options { cli.parse<Options>("detective", line.words().list()) }
+
 // The options are drawn whole, so one that's added later has to be replayed too.
 test "the closing line keeps every option, and deals the same case with the same turns" (
-  options: Options,
+  drawn: Options,
   fresh_seed: Size,
 ) {
-  seed = options.seed else fresh_seed
-  fault = options.choose_fault(seed) catch _ { return }  // A refused game has no closing line.
+  // A drawn --without often leaves no case, so the rest are tried alone too.
+  for options in [drawn, Options { ..drawn, without: [] }] {
+    seed = options.seed else fresh_seed
+    fault = options.choose_fault(seed) catch _ { continue }  // A refused game has no closing line.
 
-  line = options.replay(fault, seed)
-  again = cli.parse<Options>("detective", line.words().list())
-  expect again == Options { ..options, case: fault, seed }
-  expect again.choose_fault(seed) == fault
-  expect again.allowance(fault) == options.allowance(fault)
+    again = parse_options(options.replay(fault, seed))
+    expect again == Options { ..options, case: fault, seed, without: again.without }
+    expect again.left_out() == options.left_out()
+    expect again.choose_fault(seed) == fault
+    expect again.allowance(fault) == options.allowance(fault)
+  }
+}
+
+test "the closing line ends with each left-out question once, in the order of help" {
+  without = each("children,pipes", "pipes,children,pipes", "children --without pipes")
+  expect parse_options("--without {without}").replay(:payroll, 4)
+    == "--case payroll --seed 4 --without pipes,children"
+  expect parse_options("--without {without} --turns 4").replay(:payroll, 4)
+    == "--case payroll --seed 4 --turns 4 --without pipes,children"
+}
+
+test "--without takes only questions, spelled as help lists them" with scenarios {
+  list = each(
+    "pipes,sockets",
+    "notes",
+    "pipes,,children",
+    "''",
+    "pipes,",
+    ",pipes",
+    "Pipes",
+    "'pipes, cpu'",
+    "sockets --without pipes",
+  )
+  scenarios.run(main, autostart: false, () => {
+    expect_refusal(
+      "--case payroll --without {list}",
+      "--without has to be questions joined by commas, such as pipes,children (see --help)",
+    )
+  })
+}
+
+test "a named case that needs a left-out question is refused, and not swapped" with scenarios {
+  scenarios.run(main, autostart: false, () => {
+    expect_refusal(
+      "--case report --without children,pipes",
+      "this case needs pipes, which --without leaves out",
+    )
+    expect_refusal(
+      "--case payroll --seed 4 --turns 9 --without state,cpu,locks",
+      "this case needs locks,state, which --without leaves out",
+    )
+  })
+}
+
+test "if the left-out questions leave no case, the refusal is the same whatever the seed"
+    with scenarios {
+  seed = each("", "--seed 0", "--seed 4")
+  scenarios.run(main, autostart: false, () => {
+    reason = "needs a question that --without leaves out"
+    expect_refusal("--without state,reads,writes {seed}", "every case {reason}")
+    expect_refusal("--without {question_list.spell(Question.all)} {seed}", "every case {reason}")
+    expect_refusal(
+      "--turns 2 --without state,memory,files {seed}",
+      "every case that fits the turns {reason}",
+    )
+  })
+}
+
+test "too few turns are refused in the same words, whatever is left out" with scenarios {
+  without = each("children,locks,children", "pipes", "state,reads,writes")
+  scenarios.run(main, autostart: false, () => {
+    expect_refusal(
+      "--case report --turns 2 --without {without}",
+      "this case needs at least 3 turns",
+    )
+    expect_refusal("--turns 1 --without {without}", "every case needs at least 2 turns")
+  })
+}
+
+test "a seed keeps its usual complaint unless that needs a left-out question" (seed: Size) {
+  remaining: List<Fault> = [:payroll, :memory, :battery, :disk]
+  usual = dealt(seed, none)
+  options = parse_options("--without pipes,children")
+  expect remaining.has(options.choose_fault(seed))
+  expect (options.choose_fault(seed) == usual) == remaining.has(usual)
+  expect parse_options("--turns 2 --without state,memory").choose_fault(seed) == :disk
 }
 
 const solved_payroll = "ask locks\nask state\naccuse archiver 1 2\nseed 4\n"
@@ -245,6 +325,7 @@ test "marking refuses a folder that can't be listed, and any other option" with 
       "--case disk",
       "--seed 0",
       "--turns 4",
+      "--without pipes",
       "--student ann",
       "--record lab",
       "--student ann --record lab",
@@ -258,6 +339,10 @@ test "recording needs both options, a good name and a folder" with scenarios {
   scenarios.run(main, autostart: false, () => {
     write_file("lab/roster.txt", "ann\n")
     expect_refusal("--student ann", "--student needs --record (see --help)")
+    expect_refusal(
+      "--case payroll --without pipes --student ann",
+      "--student needs --record (see --help)",
+    )
     expect_refusal("--record lab", "--record needs --student (see --help)")
     expect_refusal(
       "--student Ann,Lee --record lab",
