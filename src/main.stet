@@ -69,7 +69,8 @@ spec fn Options.admit(self, fault: Fault) -> Bool {
 
 // They also leave every question that the solution asks.
 spec fn Options.can_deal(self, fault: Fault) -> Bool {
-  @admit(fault) and every question in fault.telltales() { not @leave_out(question) }
+  @admit(fault)
+    and every question: Question { not (fault.is_telltale(question) and @leave_out(question)) }
 }
 
 fn Options.allowance(self, fault: Fault) -> Size {
@@ -90,7 +91,8 @@ fn Options.choose_fault(self, seed: Size) -> Fault {
     fail Unfair.too_few_turns(fewest)
   }
 
-  solvable = fitting.filter(fault => not fault.needs_any(@left_out()))
+  left_out = @left_out()
+  solvable = fitting.filter(fault => not fault.needs_any(left_out))
   if solvable.is_empty() { fail Unfair.too_few_questions }
   casting.draw_fault(seed, solvable)
 }
