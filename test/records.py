@@ -26,6 +26,9 @@ os.environ["TZ"] = "EST5"
 PAYROLL = ["--case", "payroll", "--seed", 4]
 HEADING_SIZE = len("student ann\nopened 2027-01-08T09:30:00Z\ncase payroll\nturns 4\n")
 
+# A development build's runtime says this of a failed write, before the game can. Others don't.
+RUNTIME_NOTE = "Disk.write_at failed: too_large (said once an hour)\n"
+
 
 class Recorded(Game):
     """Ann's game, recorded in a folder of its own."""
@@ -40,6 +43,10 @@ class Recorded(Game):
 
     def after_heading(self):
         return self.file().read_text().split("\n", 4)[4]
+
+    def read_errors(self):
+        errors = super().read_errors()
+        return errors.removeprefix(RUNTIME_NOTE) if "can't write the record" in errors else errors
 
     def limit_record(self, size):
         resource.prlimit(self.process.pid, resource.RLIMIT_FSIZE, (size, size))

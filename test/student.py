@@ -111,9 +111,12 @@ class Game:
         self.type(line)
         return self.read_page()
 
+    def read_errors(self):
+        return self.process.stderr.read().decode()
+
     def expect_end(self, exit_code, errors=""):
         """The game has to end this way, and leave no process and no file behind."""
-        ending = (self.process.wait(60), self.process.stderr.read().decode())
+        ending = (self.process.wait(60), self.read_errors())
         assert ending == (exit_code, errors), ending
         assert [pid for pid in self.helpers if state_of(pid)] == []
         assert os.listdir(self.temp) == []
