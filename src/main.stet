@@ -1,4 +1,5 @@
 import cli
+import exec
 import io
 import sockets
 import system
@@ -135,6 +136,19 @@ claim before game.investigate(case, _, _, _) {
 // So the claims below cover every case that's played, and every grade that a student is shown.
 claim never uses game.investigate except [run_case]
 claim never uses grading.grade except [run_case, marks.points]
+
+// A process is signaled or waited for only through its Child, and the game has those only for its
+// helpers and their descendants. Any other child that it has is one of the user's own jobs.
+claim never uses programs except [
+  helper.start,
+  Exec.pid,
+  Exec.stream,
+  Exec.open_stream,
+  Exec.signal,
+  exec.stop,
+  exec.ChildCleanup,  // Dropping a Child.
+  Exec.adopt_orphans,
+]
 
 fn run_case(
   cast: Cast,

@@ -1,13 +1,23 @@
 #!/usr/bin/env python3
 """A game that takes a shell's place inherits its jobs, and leaves them alone."""
+import ctypes
 import gzip
 import os
+import resource
+import signal
 import subprocess
 import sys
 from pathlib import Path
 
 sys.dont_write_bytecode = True
-from student import eventually
+from student import Game, descendants, eventually, state_of
+
+# The game would inherit these as ignored if this script were run in the background, or by nohup.
+for inherited in [signal.SIGINT, signal.SIGHUP, signal.SIGQUIT]:
+    signal.signal(inherited, signal.SIG_DFL)
+
+# SIGQUIT would otherwise leave a core file.
+resource.setrlimit(resource.RLIMIT_CORE, (0, 0))
 
 GAME = '"$PROGRAM" --case payroll --seed 4'
 CLOSING_LINE = b"To play this case again, use --case payroll --seed 4\n"
@@ -30,5 +40,96 @@ def a_transcript_is_whole():
     assert transcript.startswith(b"Starting") and transcript.endswith(CLOSING_LINE), transcript
 
 
+# Each job's process ID goes in a file. It exits with 7 once its gate, which is a pipe, is closed.
+LAUNCHER = """
+during=$1 ending=$2 after=$3; shift 3
+job() { (read -u "$1"; exit 7) &> /dev/null & echo $! >> jobs; }
+leave() { (job $after); }
+
+: > jobs
+job $after
+job $during
+set -m; job $after; set +m
+setsid bash -c "read -u $after; exit 7" &> /dev/null & echo $! >> jobs
+(read -u $during; job $after; leave; exit 7) &> /dev/null & echo $! > early
+(read -u $ending; for _ in {1..30}; do leave; done; exit 7) &> /dev/null & echo $! > late
+exec "$@"
+"""
+
+
+def listed(name):
+    return list(map(int, Path(name).read_text().split()))
+
+
+def exit_code(pid):
+    """Fails if the game has collected this process."""
+    return os.waitstatus_to_exitcode(os.waitpid(pid, 0)[1])
+
+
+def every_kind_of_job_outlasts(end_case):
+    gates, (during, ending, after) = zip(*[os.pipe() for _ in range(3)])
+    launcher = ["bash", "-c", LAUNCHER, "launcher", *map(str, gates)]
+    game = Game("--case", "defunct", "--seed", 1, launcher=launcher, pass_fds=gates).begin()
+    game.helpers = [pid for each in game.pids.values() for pid in [each, *descendants(each)]]
+
+    os.close(during)
+    assert eventually(lambda: state_of(*listed("early")) == "Z")
+    os.close(ending)
+    end_case(game)
+
+    assert exit_code(*listed("early")) == exit_code(*listed("late")) == 7
+    os.close(after)
+    assert [exit_code(pid) for pid in listed("jobs")] == [7] * 36
+
+
+def typing(line):
+    def end_case(game):
+        game.type(line)
+        game.expect_end(0)
+
+    return end_case
+
+
+def sending(sent):
+    def end_case(game):
+        game.process.send_signal(sent)
+        game.expect_end(-sent)
+
+    return end_case
+
+
+def closing_the_input(game):
+    game.process.stdin.close()
+    game.expect_end(0)
+
+
+def closing_the_output(game):
+    game.process.stdout.close()
+    game.type("help")
+    game.expect_end(1, "detective: \"standard output\": it's closed\n")
+
+
+def tampering(game):
+    """The helper that dies leaves orphans too, and those are the game's to collect."""
+    digest = game.pids["digest"]
+    assert descendants(digest)
+    os.kill(digest, signal.SIGKILL)
+    assert eventually(lambda: state_of(digest) == "Z")
+    game.type("state")
+    game.expect_end(1, "detective: the digest has died, so the case is void\n")
+
+
 a_background_job_finishes()
 a_transcript_is_whole()
+
+# Orphans now come to this script, which so learns how each job ended. It collects no helper.
+PR_SET_CHILD_SUBREAPER = 36
+assert ctypes.CDLL(None).prctl(*map(ctypes.c_ulong, [PR_SET_CHILD_SUBREAPER, 1, 0, 0, 0])) == 0
+for end_case in [
+    *map(typing, ["quit", "accuse backup guess"]),
+    *map(sending, [signal.SIGINT, signal.SIGTERM, signal.SIGHUP, signal.SIGQUIT]),
+    closing_the_input,
+    closing_the_output,
+    tampering,
+]:
+    every_kind_of_job_outlasts(end_case)

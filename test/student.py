@@ -79,10 +79,10 @@ COMPLAINTS = {
 
 
 class Game:
-    def __init__(self, *arguments, **how):
+    def __init__(self, *arguments, launcher=(), **how):
         self.temp = os.path.abspath(tempfile.mkdtemp(dir="."))
         self.process = subprocess.Popen(
-            [os.environ["PROGRAM"], *map(str, arguments)],
+            [*launcher, os.environ["PROGRAM"], *map(str, arguments)],
             stderr=subprocess.PIPE,
             bufsize=0,
             env={**os.environ, "TMPDIR": self.temp},
