@@ -17,6 +17,7 @@
 11. Once I've seen a recorded case's complaint, my attempt is on record, however the game ends.
 12. Until my case ends, its record gives away neither the seed nor the culprit.
 13. A question that I've left out is never offered or answered, and never costs a turn.
+14. The game never stops or waits for a process that it didn't start. My own jobs carry on, and so does whatever they start or leave behind.
 
 ## Other rules
 - Each complaint states two or three facts about the culprit, such as "it holds the pipe" and "it isn't sending". An observation rules out a suspect whose answer contradicts one of them, directly or because a stopped process does no work. Any other question rules out nobody.
@@ -37,6 +38,7 @@
 - An innocent that's sending, or holds a lock, keeps that up until the case ends, so that the evidence holds still. The complaints say that it would finish in time.
 - A helper uses at most about a seventh of a core and 25 MiB of memory. A leak starts over at 2 MiB, and a deleted file at 1 MiB. There's no time limit on a case.
 - The debrief is printed just before the helpers are stopped. A helper that a debugger holds is killed like the rest, and stays a zombie until the debugger lets go.
+- A helper's descendants are the processes in its process group. If the game took a shell's place, that shell's jobs and their orphans are the game's children too, so one that exits during the case stays a zombie until the game has gone.
 - The helpers' files are in a private folder under $TMPDIR or /tmp. It's removed at the end, unless the game is killed outright.
 - The exit code is 0 for a case that was played to its end, whatever the score, 1 for one that couldn't open, was void, couldn't write its record or had a helper still alive 20 seconds after the kill, and 2 for a wrong option, too few `--turns` or a `--without` that leaves no case to deal.
 

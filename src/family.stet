@@ -137,11 +137,13 @@ pub fn Family.watch(self) -> Survey {
 }
 
 // Returns false if this task's time runs out first.
-fn Member.wait_for_death(self) -> Bool {
-  claim if result { last procfs.has_exited(pid) returned true and pid == @pid }
+fn wait_for_death(pid: Int) -> Bool {
+  claim if result {
+    last procfs.has_exited(checked) returned true and checked == pid
+  }
 
   loop {
-    if procfs.has_exited(@pid) catch _ { return false } { return true }
+    if procfs.has_exited(pid) catch _ { return false } { return true }
     if tasks.sleep(50ms) is not :woke { return false }
   }
 }
@@ -151,12 +153,52 @@ fn Member.wait_for_death(self) -> Bool {
 fn Family.kill_members(self) -> Bool {
   claim every member in @members { exec.stop(member.child, :kill) called }
   claim exec.stop.calls.size == @members.size
-  claim Member.wait_for_death.calls.size == exec.stop.calls.count(call => call.result == :timed_out)
-  claim result == (Member.wait_for_death never returned false)
+  claim wait_for_death.calls.size == exec.stop.calls.count(call => call.result == :timed_out)
+  claim result == (wait_for_death never returned false)
 
   var have_gone = true
   for member in @members {
-    if exec.stop(member.child, :kill, 0s) is :timed_out and not member.wait_for_death() {
+    if exec.stop(member.child, :kill, 0s) is :timed_out and not wait_for_death(member.pid) {
+      have_gone = false
+    }
+  }
+
+  have_gone
+}
+
+// This process's children that it didn't start itself, whether they're running or not.
+fn list_strays() -> List<Int> {
+  (:ok(running), :ok(exited)) =
+    (Exec.adopted(), Exec.unreaped()) else fail error.other("can't wait for the helpers' children")
+
+  running + exited
+}
+
+// Collects the children that were killed with the members, and returns whether they are all dead.
+// They're known by their groups. Any other stray is the user's, as after a shell's `exec`.
+fn Family.collect_orphans(self) -> Bool {
+  claim before Exec.take_adopted(pid) {
+    any procfs.group_of(seen) returned group {
+      seen == pid and any member in @members { group == member.pid }
+    }
+  }
+
+  claim never uses programs except [
+    Exec.adopted,
+    Exec.unreaped,
+    Exec.take_adopted,
+    exec.wait_for_end,
+    exec.ChildCleanup,
+  ]
+
+  var have_gone = true
+  for pid in list_strays() {
+    group = procfs.group_of(pid) else continue
+    if not @members.any(member => member.pid == group) { continue }
+
+    :ok(orphan) = Exec.take_adopted(pid) else continue  // One that has just died is listed twice.
+    if tasks.limit_waits(1s, () => exec.wait_for_end(orphan)) is :timed_out
+        and not wait_for_death(pid) {
       have_gone = false
     }
   }
@@ -168,15 +210,14 @@ fn Family.kill_members(self) -> Bool {
 fn Family.stop(edit self) {
   claim exec.stop.calls.size == @members.size
   claim if succeeds {
-    Family.kill_members returned true and exec.stop_adopted returned _
+    Family.kill_members returned true and Family.collect_orphans returned true
   }
 
   tasks.uncanceled(patience, () => {
     have_gone = @kill_members()
-    exec.stop_adopted(:kill, 0s)
-    while Exec.reap() is :exited(_, _) | :killed(_, _) {}
-
-    if not have_gone { fail error.other("a helper was killed, but hasn't gone yet") }
+    if not @collect_orphans() or not have_gone {
+      fail error.other("a helper was killed, but hasn't gone yet")
+    }
   })
 }
 

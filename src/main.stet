@@ -148,6 +148,7 @@ claim never uses programs except [
   exec.stop,
   exec.ChildCleanup,  // Dropping a Child.
   Exec.adopt_orphans,
+  family.Family.collect_orphans,
 ]
 
 fn run_case(

@@ -29,11 +29,11 @@ pub data Exited { pid: Int }
 // A file doesn't have the fields that we need. fdinfo has had them since Linux 5.14.
 pub data Unreadable { pid: Int, file: Literal }
 
-fn parse_state(stat: Str) -> Char? {
-  // The name comes before the state, and may itself have spaces and parentheses.
-  state = try (try stat.cut_last(')').1).words().first()
-  Char(state[0])
-}
+// Counts from the state. The name comes before that, and may itself have spaces and parentheses.
+fn stat_word(stat: Str, position: Size) -> Str? { (try stat.cut_last(')').1).words().get(position) }
+
+fn parse_state(stat: Str) -> Char? { Char((try stat_word(stat, 0))[0]) }
+fn parse_group(stat: Str) -> Int? { (try stat_word(stat, 2)).parse_digits(10) }
 
 // Returns the number in a line such as "rchar: 812" or "Anonymous:   332 kB".
 fn field(text: Str, name: Str, radix: Int = 10) -> Int? {
@@ -125,6 +125,11 @@ fn living_state(pid: Int) -> Char? {
 }
 
 pub fn has_exited(pid: Int) -> Bool { living_state(pid) is none }
+
+// Returns a process's group, even if it's a zombie, or none if that can't be read.
+pub fn group_of(pid: Int) -> Int? {
+  parse_group(try (read_if_present("/proc/{pid}/stat") catch _ { none }))
+}
 
 pub fn snapshot(pid: Int) -> Snapshot {
   state = living_state(pid) else fail Exited { pid }

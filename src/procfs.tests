@@ -59,8 +59,16 @@ test "an old kernel's fdinfo is reported, and not taken for no files" {
   expect snapshot(70) fails Unreadable { pid: 70, .. }
 }
 
+test "a zombie still has its group" {
+  expect [70, 72, 73].map(pid => group_of(pid)) == [some(2435), some(2435), none]
+}
+
 test "a process's name can't pass for its state" (name: Text) {
   expect parse_state(stat_line(70, "a) Z ({name}", "T")) == 'T'
+}
+
+test "a process's name can't pass for its group" (name: Text) {
+  expect parse_group(stat_line(70, "a) S 1 70 ({name}", "T")) == 2435
 }
 
 expect parse_state(each("", "70 (exe)", "70 exe S 1 2 3")) is none
