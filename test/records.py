@@ -25,16 +25,17 @@ for inherited in [signal.SIGINT, signal.SIGHUP]:
 os.environ["TZ"] = "EST5"
 PAYROLL = ["--case", "payroll", "--seed", 4]
 HEADING_SIZE = len("student ann\nopened 2027-01-08T09:30:00Z\ncase payroll\nturns 4\n")
+DIED = "detective: the digest has died, so the case is void\n"
 
 # A development build's runtime says this of a failed write, before the game can. Others don't.
 RUNTIME_NOTE = "Disk.write_at failed: too_large (said once an hour)\n"
 
 
 class Recorded(Game):
-    """Ann's game, recorded in a folder of its own."""
+    """Ann's game, recorded in a folder of its own unless it's given one."""
 
-    def __init__(self, options=PAYROLL, **how):
-        self.lab = Path(tempfile.mkdtemp(dir="."))
+    def __init__(self, options=PAYROLL, lab=None, **how):
+        self.lab = lab or Path(tempfile.mkdtemp(dir="."))
         super().__init__(*options, "--student", "ann", "--record", self.lab, **how)
 
     def file(self):
@@ -43,6 +44,11 @@ class Recorded(Game):
 
     def after_heading(self):
         return self.file().read_text().split("\n", 4)[4]
+
+    def tamper(self):
+        os.kill(self.pids["digest"], signal.SIGKILL)
+        assert eventually(lambda: state_of(self.pids["digest"]) == "Z")
+        self.type("locks")
 
     def read_errors(self):
         errors = super().read_errors()
@@ -118,11 +124,25 @@ def tampering_ends_with_void():
     for is_writable in [True, False]:
         game = Recorded().begin()
         unwritten = "" if is_writable else game.limit_record(HEADING_SIZE)
-        os.kill(game.pids["digest"], signal.SIGKILL)
-        assert eventually(lambda: state_of(game.pids["digest"]) == "Z")
-        game.say("locks")
-        game.expect_end(1, unwritten + "detective: the digest has died, so the case is void\n")
+        game.tamper()
+        game.expect_end(1, unwritten + DIED)
         assert game.after_heading() == ("void\n" if is_writable else "")
+
+
+def voiding_a_try_does_not_promote_one_that_was_open_beside_it():
+    first = Recorded().begin()
+    second = Recorded(lab=first.lab).begin()
+    second.say("locks")
+    second.say("state")
+    assert "FULL CREDIT" in second.say("accuse archiver 1 2")
+    assert marks(first.lab) == ["ann,,0,,,,,0,2,0"]
+
+    first.tamper()
+    first.expect_end(1, DIED)
+    assert marks(first.lab) == ["ann,,,,,,,0,2,1"]
+
+    assert "25 of 100" in Recorded(lab=first.lab).begin().say("accuse archiver guess")
+    assert marks(first.lab) == ["ann,,25,,,,,25,3,1"]
 
 
 def a_signal_adds_no_ending():
@@ -209,6 +229,7 @@ with multiprocessing.get_context("fork").Pool(4) as pool:
         games_start_together_under_one_name,
         giving_up_ends_with_the_seed,
         tampering_ends_with_void,
+        voiding_a_try_does_not_promote_one_that_was_open_beside_it,
         a_closed_pipe_or_a_kill_adds_no_ending,
         a_case_that_never_opens_leaves_no_file,
         a_failed_write_stops_the_game,
