@@ -29,6 +29,59 @@ test "a void attempt is tallied, but leaves its cell for the next" {
   expect sheet([void, payroll("b", "ann", "09:31:00", solved)]) == "{heading}ann,,100,,,,,100,2,1\n"
 }
 
+// With so few seconds and names, tries often overlap or tie.
+type Second = Int where 0 <= it <= 9
+type Outcome = voided(Second) | bare_void | finished | unfinished
+data Try { opened: Second, name: u8, outcome: Outcome, is_payroll: Bool }
+
+fn Try.order(self) -> (Int, Int) { (@opened, @name) }
+
+fn Try.attempt(self) -> Attempt {
+  ending: Text = match @outcome {
+    :voided(second) => "void 2027-01-08T09:30:0{second}Z\n"
+    :bare_void => "void\n"
+    :finished => guessed
+    :unfinished => ""
+  }
+
+  case = if @is_payroll { "payroll" } else { "disk" }
+  text = "student ann\nopened 2027-01-08T09:30:0{@opened}Z\ncase {case}\nturns 4\n{ending}"
+  Attempt { file_name: [@name], record: parse(text) }
+}
+
+// The rule as the ticket words it.
+fn model_counted(tries: [Try]) -> Try? {
+  var rest = tries.filter(each => each.is_payroll)
+  while rest.find_min_by(each => each.order()) is some(at) {
+    first = rest.remove(at)
+    match first.outcome {
+      :voided(second) => rest.retain(each => each.opened >= second)
+      :bare_void => {}
+      :finished | :unfinished => return first
+    }
+  }
+
+  none
+}
+
+test "the try that counts is the model's, however the tries overlap" (tries: List<Try>) {
+  expect counted(tries.map(each => each.attempt()), :payroll)
+    == model_counted(tries).map(each => each.attempt())
+}
+
+test "voiding the try that counts never promotes one that was already open" (
+  tries: List<Try>,
+  now: Second,
+) {
+  var attempts = tries.map(each => each.attempt())
+  first = counted(attempts, :payroll) else return
+  at = attempts.find(first) else panic("it's one of them")
+  attempts[at] = Try { ..tries[at], outcome: :voided(now) }.attempt()
+  if counted(attempts, :payroll) is some(next) {
+    expect next.record.opened.seconds().floor_mod(60) >= now
+  }
+}
+
 test "rows are in the byte order of the names" {
   attempts =
     ["s_1", "sa", "s9", "s10", "s.1", "s", "s-1"].map(name => payroll("a", name, "09:30:00", ""))

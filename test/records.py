@@ -13,6 +13,7 @@ import tempfile
 import termios
 import time
 from datetime import datetime
+from functools import partial
 from pathlib import Path
 
 sys.dont_write_bytecode = True
@@ -145,6 +146,19 @@ def voiding_a_try_does_not_promote_one_that_was_open_beside_it():
     assert marks(first.lab) == ["ann,,25,,,,,25,3,1"]
 
 
+def only_a_try_that_opens_after_the_void_counts(tenths):
+    """The first try ends as soon as it can, wherever in a second the other one opened."""
+    first = Recorded().begin()
+    time.sleep((tenths / 10 - time.time()) % 1)
+    second = Recorded(lab=first.lab).begin()
+    first.tamper()
+    first.expect_end(1, DIED)
+    third = Recorded(lab=first.lab)
+    second.say("quit")
+    third.begin().say("accuse archiver guess")
+    assert marks(first.lab) == ["ann,,25,,,,,25,3,1"], tenths
+
+
 def a_signal_adds_no_ending():
     for sent in [signal.SIGINT, signal.SIGHUP, signal.SIGTERM]:
         for is_asking in [False, True]:
@@ -236,5 +250,6 @@ with multiprocessing.get_context("fork").Pool(4) as pool:
         a_signal_adds_no_ending,
         a_closed_terminal_adds_no_ending,
     ]
+    checks += [partial(only_a_try_that_opens_after_the_void_counts, at) for at in [0, 3, 6]]
     for outcome in [pool.apply_async(check) for check in checks]:
         outcome.get()
