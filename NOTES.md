@@ -18,6 +18,8 @@
 12. Until my case ends, its record gives away neither the seed nor the culprit.
 13. A question that I've left out is never offered or answered, and never costs a turn.
 14. The game never stops or waits for a process that it didn't start. My own jobs carry on, and so does whatever they start or leave behind.
+15. A try that opened while an earlier one could still count never counts in its place.
+16. Old records earn what they always did.
 
 ## Other rules
 - Each complaint states two or three facts about the culprit, such as "it holds the pipe" and "it isn't sending". An observation rules out a suspect whose answer contradicts one of them, directly or because a stopped process does no work. Any other question rules out nobody.
@@ -53,12 +55,15 @@
 - Each case that opens gets a new file, and no other case does. Its name is the student's and the microsecond when it opened, so attempts within one second sort in the order that they opened.
 - The first four lines are on the disk before the complaint is shown, each `ask` before its answer, and the ending before the debrief.
 - An accusation is recorded in lower case with single spaces, and its citations in the order typed, repeats included.
-- A record ends with `void` whenever a question can't get a sound look at the helpers. A signal, a closed pipe or a failed write adds no ending, so that attempt counts, and earns 0.
+- A void's time is the next whole second, so that a try that opened earlier in the same second is skipped. The game waits for that second before it ends, so a replay is never skipped.
+- A record ends with `void` and its time whenever a question can't get a sound look at the helpers. A signal, a closed pipe or a failed write adds no ending, so that attempt counts, and earns 0.
 - If a write fails, the game says so and stops, without the complaint or the answer that was to follow. A case that was played to its end still gets its debrief, but no closing line.
 
 ### Marks
 - A record holds no score. It's graded again from its case, seed, questions and accusation, so what a seed deals mustn't change.
-- For each complaint, a student's first attempt that isn't void counts, by `opened` and then by the bytes of the file's name. A game that's still being played is unfinished, and earns 0 for now.
+- A student's attempts at a complaint are taken by `opened`, and then by the bytes of the file's name. The first counts unless it's void. If it is, those that opened before its `void` time are skipped, and the rest are taken likewise. A skipped attempt affects no other, even if it's void, but is still in `attempts` and `voids`.
+- An old record's bare `void` skips nothing. Nor does a `void` time that's before its own `opened`, as when the clock was set back, and that record is still good.
+- A game that's still being played is unfinished, and earns 0 for now.
 - A record has to be spelled as the game writes it. Capitals, extra spaces, blank lines, CR LF, leading zeros and other forms of the time make it bad. A last line without its newline is ignored, whatever it holds.
 - An impossible game is bad even if it's void or unfinished. A symbolic link is bad, wherever it leads.
 - `--marks` exits with 1 if any record is bad, and with 2 if it's given another option or can't list its folder.

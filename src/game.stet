@@ -131,14 +131,18 @@ fn ask_on_record<E>(
 
   // Only an answer is recorded as a question, and only a look that went wrong as void.
   claim before Recorder.add(_, lines) {
-    if ask returned _ { lines == [:ask(question)] } else { lines == [:void] and look called }
+    if ask returned _ {
+      lines == [:ask(question)]
+    } else {
+      lines is [:void(some(_))] and look called
+    }
   }
 
   page = ask(edit case, question, watch) catch e {
     // A helper that's dying can spoil a look in many ways, and they all void the case. A signal
     // mustn't, or Ctrl-C would buy another first try.
     if e is not Mistake(_) and not tasks.is_canceled() {
-      recorder.add([:void]) catch unwritten { Log.line("detective: {unwritten}") }
+      recorder.void() catch unwritten { Log.line("detective: {unwritten}") }
     }
 
     fail e

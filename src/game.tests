@@ -1,5 +1,6 @@
 import system { FakeDisk, FakeStdin, FakeStdout }
 import ./mystery { Fault, Suspect }
+import ./record
 import ./recorder { Destination, NotRecorded }
 import ./samples { report_case, report_evidence, seen, shown_by, survey_showing }
 
@@ -178,6 +179,12 @@ fn recorded() -> Text {
   text.cut_text("turns 5\n").1 else panic("it has a heading")
 }
 
+// The game has waited for the void's time, which is in the second after the one that it began in.
+fn void_line(began: Moment) -> Text {
+  expect Clock.now().seconds() == began.seconds() + 1
+  record.spell([:void(Clock.now())])
+}
+
 test "only answers are recorded, and not free lines, mistakes or a question too many" {
   Stdin.input = copy "{free_lines.join("\n")}\nASK Pipes\n{"cpu\n".repeat(5)}".bytes
   var case = report_case([])
@@ -190,8 +197,9 @@ test "changed evidence is recorded as void alone" {
   Stdin.input = copy "cpu\npipes\n".bytes
   var case = report_case([])
   recorder = begin_record(case)
+  began = Clock.now()
   expect investigate(edit case, "", recorder, tampered_survey) fails Disturbed { .. }
-  expect recorded() == "ask cpu\nvoid\n"
+  expect recorded() == "ask cpu\n{void_line(began)}"
 }
 
 data TooBusy {}
@@ -202,8 +210,9 @@ test "a watch that fails, as on a busy machine, is recorded as void" {
   Stdin.input = copy "cpu\n".bytes
   var case = report_case([])
   recorder = begin_record(case)
+  began = Clock.now()
   expect investigate(edit case, "", recorder, failing_watch) fails TooBusy {}
-  expect recorded() == "void\n"
+  expect recorded() == void_line(began)
 }
 
 test "a left-out question makes no watch, and adds nothing to the record" {

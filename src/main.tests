@@ -228,6 +228,72 @@ test "the first attempt that isn't void is the one that's marked" with scenarios
   })
 }
 
+const by_locks = "ask locks\naccuse archiver 1\nseed 4\n"
+const by_state = "ask state\naccuse archiver 1\nseed 4\n"
+const solved_report = "ask pipes\nask cpu\nask writes\naccuse exporter 1 2 3\nseed 3\n"
+
+// Each try is a student, the minute and second past nine when it opened, and what follows `turns`.
+fn write_payroll_tries(tries: [(Str, Str, Str)]) {
+  for at, (student, opened, rest) in tries {
+    write_file(
+      "lab/{at.zero_pad(2)}.case",
+      "student {student}\nopened 2027-01-08T09:{opened}Z\ncase payroll\nturns 4\n{rest}",
+    )
+  }
+}
+
+test "a try that opened before an earlier one was void is skipped" with scenarios {
+  scenarios.run(main, autostart: false, () => {
+    write_payroll_tries([
+      ("ann", "30:00", "void 2027-01-08T09:35:00Z\n"),
+      ("ann", "31:00", solved_payroll),
+      ("bo", "30:00", "ask locks\nvoid 2027-01-08T09:35:00Z\n"),
+      ("bo", "34:59", solved_payroll),
+      ("bo", "35:00", by_locks),
+      ("bo", "40:00", solved_payroll),
+    ])
+    expect_marks(["ann,,,,,,,0,2,1", "bo,,85,,,,,85,4,1"])
+  })
+}
+
+test "a skipped try affects no other, and nor does a void after the one that counts"
+    with scenarios {
+  scenarios.run(main, autostart: false, () => {
+    write_payroll_tries([
+      ("ann", "30:00", "void 2027-01-08T09:35:00Z\n"),
+      ("ann", "31:00", "void 2027-01-08T09:50:00Z\n"),
+      ("ann", "36:00", by_state),
+      ("ann", "51:00", solved_payroll),
+      ("bo", "30:00", "void 2027-01-08T09:32:00Z\n"),
+      ("bo", "33:00", "void 2027-01-08T09:40:00Z\n"),
+      ("bo", "34:00", solved_payroll),
+      ("bo", "41:00", by_locks),
+      ("cy", "30:00", by_state),
+      ("cy", "31:00", "void 2027-01-08T09:45:00Z\n"),
+      ("cy", "46:00", solved_payroll),
+    ])
+    expect_marks(["ann,,70,,,,,70,4,2", "bo,,85,,,,,85,4,2", "cy,,70,,,,,70,3,1"])
+  })
+}
+
+test "a void skips nothing if it's bare, cut short or at another complaint" with scenarios {
+  scenarios.run(main, autostart: false, () => {
+    write_record("report.case", "ann", "08T09:31", "report", 5, solved_report)
+    write_payroll_tries([
+      ("ann", "30:00", "void 2027-01-08T09:45:00Z\n"),
+      ("bo", "30:00", "void\n"),
+      ("bo", "30:00", solved_payroll),
+      ("cy", "30:00", "void 2027-01-08T09:30:05Z\n"),
+      ("cy", "30:00", solved_payroll),
+      ("di", "30:00", "void 2027-01-08T09:35:00Z"),
+      ("di", "36:00", solved_payroll),
+    ])
+    expect_marks([
+      "ann,100,,,,,,100,2,1", "bo,,100,,,,,100,2,1", "cy,,,,,,,0,2,1", "di,,0,,,,,0,2,0",
+    ])
+  })
+}
+
 test "an unfinished record earns nothing, and still counts" with scenarios {
   scenarios.run(main, autostart: false, () => {
     write_record("a.case", "s10", "08T09:30", "payroll", 4, "ask locks\nask state\n")

@@ -76,30 +76,71 @@ fn points(record: Record) -> Int {
 
       earned
     }
-    :quit | :void | :unfinished => 0
+    :quit | :void(_) | :unfinished => 0
   }
 }
 
 data Attempt { file_name: List<u8>, record: Record }
 
+spec fn Attempt.is_no_later_than(self, other: Attempt) -> Bool {
+  @record.opened < other.record.opened
+    or (@record.opened == other.record.opened and @file_name <= other.file_name)
+}
+
+// The other try at this complaint opened before this one became void, which was by `void_by`.
+spec fn Attempt.overlaps(self, other: Attempt, void_by: Moment?) -> Bool {
+  @record.fault == other.record.fault
+    and @is_no_later_than(other)
+    and @record.ending is :void(some(voided))
+    and other.record.opened < voided
+    and if void_by is some(limit) { voided <= limit }
+}
+
 // The one of a student's attempts that counts for this complaint.
 fn counted(attempts: [Attempt], fault: Fault) -> Attempt? {
   claim if result is some(first) {
-    attempts.has(first) and first.record.fault == fault and first.record.ending is not :void
+    attempts.has(first) and first.record.fault == fault and first.record.ending is not :void(_)
   }
 
-  // A replay never takes the place of an earlier try, unless that was void.
+  // A replay never takes the place of an earlier try, unless that was void or opened in a void one.
   claim every other in attempts {
-    if other.record.fault == fault and other.record.ending is not :void {
-      result is some(first)
-        and first.record.opened <= other.record.opened
-        and (first.record.opened < other.record.opened or first.file_name <= other.file_name)
+    if other.record.fault == fault and other.record.ending is not :void(_) {
+      (result is some(first) and first.is_no_later_than(other))
+        or any earlier in attempts { earlier.overlaps(other, result?.record.opened) }
     }
   }
 
-  attempts
-    .filter(each => each.record.fault == fault and each.record.ending is not :void)
-    .min_by(each => (each.record.opened, each.file_name[..]))
+  // A try that opened while an earlier one could still count never counts in its place.
+  claim every other in attempts {
+    if result is some(first)
+        and other.record.fault == fault
+        and not first.is_no_later_than(other)
+        and other.record.ending is :void(some(voided)) {
+      voided <= first.record.opened
+        or any earlier in attempts { earlier.overlaps(other, first.record.opened) }
+    }
+  }
+
+  tries = attempts
+    .filter(each => each.record.fault == fault)
+    .sorted_by(each => (each.record.opened, each.file_name[..]))
+
+  // The tries that opened before this are skipped.
+  var cutoff = (try tries.first()).record.opened
+  for at, each in tries {
+    invariant cutoff == tries[0].record.opened
+      or any voided in 0..at { tries[voided].record.ending == :void(cutoff) }
+    invariant every done in 0..at {
+      (tries[done].record.ending is :void(voided) and (voided else cutoff) <= cutoff)
+        or any earlier in attempts { earlier.overlaps(tries[done], cutoff) }
+    }
+
+    if each.record.opened < cutoff { continue }
+    :void(voided) = each.record.ending else return each
+    if voided is some(time) { cutoff = max(cutoff, time) }
+  }
+
+  none
 }
 
 fn row(student: Student, attempts: [Attempt]) -> Text {
@@ -114,7 +155,7 @@ fn row(student: Student, attempts: [Attempt]) -> Text {
     cells.add(",")
   }
 
-  voids = attempts.count(each => each.record.ending is :void)
+  voids = attempts.count(each => each.record.ending is :void(_))
   "{student},{cells}{total},{attempts.size},{voids}\n"
 }
 

@@ -26,7 +26,7 @@ pub type Line =
   | accuse(Accusation)
   | quit
   | seed(Size)
-  | void
+  | void(Moment?)  // An old record's has no time.
 
 pub spec fn is_heading(lines: [Line], student: Student, fault: Fault, allowance: Size) -> Bool {
   lines is [:student(who), :opened(_), :case(dealt), :turns(turns)]
@@ -41,10 +41,12 @@ pub spec fn is_ending(lines: [Line], accusation: Accusation?, seed: Size) -> Boo
     and if accusation is some(made) { first == :accuse(made) } else { first is :quit }
 }
 
+fn spell_time(moment: Moment) -> Text { "{time.format(moment).cut('.').0}Z" }
+
 pub fn Line.spelling(self) -> Text {
   match self {
     :student(name) => "student {name}"
-    :opened(moment) => "opened {time.format(moment).cut('.').0}Z"
+    :opened(moment) => "opened {spell_time(moment)}"
     :case(fault) => "case {fault.name}"
     :turns(allowance) => "turns {allowance}"
     :ask(question) => "ask {question.name}"
@@ -53,7 +55,8 @@ pub fn Line.spelling(self) -> Text {
       "accuse {made.accused.name} {made.cited.map(position => "{position + 1}").join(" ")}"
     :quit => "quit"
     :seed(seed) => "seed {seed}"
-    :void => "void"
+    :void(some(moment)) => "void {spell_time(moment)}"
+    :void(none) => "void"
   }
 }
 
@@ -72,14 +75,15 @@ fn parse_line(bytes: [u8]) -> Line? {
       :accuse(commands.parse_accusation(rest.words().list()) catch _ { return none })
     ("quit", none) => :quit
     ("seed", some(digits)) => :seed(try Size.of(try digits.parse_digits(10)))
-    ("void", none) => :void
+    ("void", some(moment)) => :void(try time.parse(moment))
+    ("void", none) => :void(none)
     else => return none
   }
 
   if line.spelling() == text { line } else { none }
 }
 
-pub type Ending = accused(Accusation, seed: Size) | quit | void | unfinished
+pub type Ending = accused(Accusation, seed: Size) | quit | void(Moment?) | unfinished
 
 pub type Record {
   pub readonly student: Student,
@@ -135,7 +139,7 @@ pub fn parse(contents: [u8]) -> Record {
   (ending, ending_size) = match lines[at..] {
     [:accuse(made), :seed(seed), ..] => (Ending.accused(made, seed), 2)
     [:quit, :seed(_), ..] => (Ending.quit, 2)
-    [:void, ..] => (Ending.void, 1)
+    [:void(moment), ..] => (Ending.void(moment), 1)
     [:accuse(_) | :quit, ..] => (Ending.unfinished, 1)
     else => (Ending.unfinished, 0)
   }

@@ -17,8 +17,9 @@ test "a record is spelled as the ticket shows, with the time cut to its second" 
     :seed(4),
   ]) == sample
 
-  expect spell([:accuse(Accusation { accused: :backup, cited: [] }), :quit, :void])
+  expect spell([:accuse(Accusation { accused: :backup, cited: [] }), :quit, :void(none)])
     == "accuse backup guess\nquit\nvoid\n"
+  expect spell([:void(moment("2027-01-08T09:35:00Z"))]) == "void 2027-01-08T09:35:00Z\n"
 }
 
 test "any game reads back as it was written" (
@@ -71,7 +72,9 @@ test "a last line without its newline is ignored, whatever it holds" {
 }
 
 test "void stands alone, and quit needs its seed" {
-  expect parse("{heading}void\n").ending == :void
+  expect parse("{heading}void\n").ending == :void(none)
+  expect parse("{heading}void 2027-01-08T09:35:00Z\n").ending
+    == :void(moment("2027-01-08T09:35:00Z"))
   expect parse("{heading}quit\nseed 0\n").ending == :quit
   expect parse("{heading}quit\n").ending == :unfinished
 }
@@ -102,12 +105,26 @@ test "a line that the game would spell another way is bad" {
   }
 }
 
+test "a void's time has the form that opened has" {
+  wrong = each(
+    "",
+    "09:35",
+    "2027-01-08T09:35:00.5Z",
+    "2027-01-08T09:35:00+00:00",
+    "2027-01-08t09:35:00z",
+    "2027-02-30T09:35:00Z",
+    " 2027-01-08T09:35:00Z",
+  )
+  expect parse("{heading}void {wrong}\n") fails Flaw.bad_line(5)
+}
+
 test "a line that's out of place is bad" {
   for (rest, number) in [
     ("seed 4\n", 5),
     ("turns 4\n", 5),
     ("void\nseed 4\n", 6),
     ("void\nask cpu\n", 6),
+    ("void 2027-01-08T09:35:00Z\nseed 4\n", 6),
     ("quit\nvoid\n", 6),
     ("accuse backup guess\nask cpu\n", 6),
     ("quit\nseed 4\nvoid\n", 7),

@@ -1,5 +1,6 @@
 // Writes an attempt's record as the case is played.
 import io
+import tasks
 import ./casefile { Case }
 import ./grading { Accusation }
 import ./record { Line, Student }
@@ -85,4 +86,26 @@ pub fn Recorder.add(self, lines: [Line]) {
 // There's no accusation if the student gave up.
 pub fn Recorder.finish(self, accusation: Accusation?, seed: Size) {
   @add([if accusation is some(made) { :accuse(made) } else { :quit }, :seed(seed)])
+}
+
+// The end of the year 9999, after which a record can't spell a time.
+const last_second = 253_402_300_799
+
+// A record keeps whole seconds, so a void is dated at the next one. That's after the `opened` of
+// every try that's already open, even one that opened in this second.
+fn void_time(now: Moment) -> Moment {
+  claim every opened: Moment {
+    if opened <= now and now.seconds() < last_second { opened.seconds() < result.seconds() }
+  }
+
+  now.round_down(1s) + 1s
+}
+
+// Records that the case is void, and waits for the time that it gives, so that a replay counts.
+pub fn Recorder.void(self) {
+  if @file is none { return }
+
+  now = Clock.now()
+  @add([:void(void_time(now))])
+  _ = tasks.sleep(void_time(now) - now)
 }

@@ -60,6 +60,10 @@ class Recorded(Game):
         return f"detective: can't write the record: \"{self.file()}\": it's too large\n"
 
 
+def seconds(moment):
+    return datetime.strptime(moment, "%Y-%m-%dT%H:%M:%S%z").timestamp()
+
+
 def marks(lab):
     table = subprocess.check_output([os.environ["PROGRAM"], "--marks", lab], text=True)
     return table.splitlines()[1:]
@@ -70,7 +74,7 @@ def each_line_is_there_before_its_page():
     game = Recorded(umask=0o026).begin()
     form = r"student ann\nopened (\S+Z)\ncase payroll\nturns 4\n"
     opened = re.fullmatch(form, game.file().read_text())[1]
-    assert started <= datetime.strptime(opened, "%Y-%m-%dT%H:%M:%S%z").timestamp() <= time.time()
+    assert started <= seconds(opened) <= time.time()
     assert re.fullmatch(r"ann-\d{16}\.case", game.file().name)
     assert game.file().stat().st_mode & 0o777 == 0o640
 
@@ -125,9 +129,14 @@ def tampering_ends_with_void():
     for is_writable in [True, False]:
         game = Recorded().begin()
         unwritten = "" if is_writable else game.limit_record(HEADING_SIZE)
+        tampered = time.time()
         game.tamper()
         game.expect_end(1, unwritten + DIED)
-        assert game.after_heading() == ("void\n" if is_writable else "")
+        if is_writable:
+            voided = re.fullmatch(r"void (\S+Z)\n", game.after_heading())[1]
+            assert tampered < seconds(voided) <= time.time()
+        else:
+            assert game.after_heading() == ""
 
 
 def voiding_a_try_does_not_promote_one_that_was_open_beside_it():
