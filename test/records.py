@@ -245,6 +245,21 @@ def a_failed_write_stops_the_game():
     assert marks(game.lab) == ["ann,,0,,,,,0,1,0"]
 
 
+def a_mark_that_could_not_be_written_is_handed_over():
+    game = Recorded().begin()
+    game.say("locks")
+    game.say("state")
+    so_far = game.file().read_text()
+    message = game.limit_record(len(so_far))
+    assert "FULL CREDIT: 100 of 100" in game.say("accuse archiver 1 2")
+    whole = f"{so_far}accuse archiver 1 2\nseed 4\n"
+    request = f"Give this to your teacher, to save in place of {game.file()}:\n"
+    game.expect_end(1, message + request + whole)
+
+    game.file().write_text(whole)
+    assert marks(game.lab) == ["ann,,100,,,,,100,1,0"]
+
+
 with multiprocessing.get_context("fork").Pool(4) as pool:
     checks = [
         each_line_is_there_before_its_page,
@@ -256,6 +271,7 @@ with multiprocessing.get_context("fork").Pool(4) as pool:
         a_closed_pipe_or_a_kill_adds_no_ending,
         a_case_that_never_opens_leaves_no_file,
         a_failed_write_stops_the_game,
+        a_mark_that_could_not_be_written_is_handed_over,
         a_signal_adds_no_ending,
         a_closed_terminal_adds_no_ending,
     ]
