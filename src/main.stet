@@ -260,6 +260,14 @@ fn play(options: Options, destination: Destination?) {
 }
 
 fn play_and_report(options: Options, destination: Destination?) -> u8 {
+  // Once the complaint is out, a write that fails never costs the student their record, whatever
+  // else goes wrong. One that a signal cut short doesn't count, or Ctrl-C would buy another try.
+  claim after pages.briefing returned _ {
+    after Recorder.add failed unwritten {
+      unwritten.cause.reason is :canceled or io.print_error called
+    }
+  }
+
   play(options, destination) catch e {
     // After a signal, a failure only says that some wait was cut short.
     if tasks.is_canceled() { return 1 }

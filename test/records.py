@@ -55,6 +55,16 @@ class Recorded(Game):
         errors = super().read_errors()
         return errors.removeprefix(RUNTIME_NOTE) if "can't write the record" in errors else errors
 
+    def expect_handout(self, exit_code, errors):
+        """Returns the record that follows these errors. The file itself has to earn 0."""
+        assert self.process.wait(60) == exit_code
+        request = f"Give this to your teacher, to save in place of {self.file()}:\n"
+        said, is_asked, handout = self.read_errors().partition(request)
+        assert (said, is_asked) == (errors, request), said
+        assert marks(self.lab) == ["ann,,0,,,,,0,1,0"]
+        self.expect_end(exit_code)
+        return handout
+
     def limit_record(self, size):
         resource.prlimit(self.process.pid, resource.RLIMIT_FSIZE, (size, size))
         return f"detective: can't write the record: \"{self.file()}\": it's too large\n"
@@ -125,18 +135,17 @@ def giving_up_ends_with_the_seed():
         assert game.after_heading() == "quit\nseed 4\n"
 
 
+def expect_void(ending, since):
+    voided = re.fullmatch(r"void (\S+Z)\n", ending)[1]
+    assert since < seconds(voided) <= time.time(), (since, ending)
+
+
 def tampering_ends_with_void():
-    for is_writable in [True, False]:
-        game = Recorded().begin()
-        unwritten = "" if is_writable else game.limit_record(HEADING_SIZE)
-        tampered = time.time()
-        game.tamper()
-        game.expect_end(1, unwritten + DIED)
-        if is_writable:
-            voided = re.fullmatch(r"void (\S+Z)\n", game.after_heading())[1]
-            assert tampered < seconds(voided) <= time.time()
-        else:
-            assert game.after_heading() == ""
+    game = Recorded().begin()
+    tampered = time.time()
+    game.tamper()
+    game.expect_end(1, DIED)
+    expect_void(game.after_heading(), tampered)
 
 
 def voiding_a_try_does_not_promote_one_that_was_open_beside_it():
@@ -223,7 +232,7 @@ def is_the_payroll(pid):
     return Path(f"/proc/{pid}/cmdline").read_bytes().startswith(b"payroll")
 
 
-def a_failed_write_stops_the_game():
+def a_record_that_cannot_be_begun_stops_the_game():
     # The limit comes once the last helper has started, so that none inherits it.
     game = Recorded()
     assert eventually(lambda: any(map(is_the_payroll, descendants(game.process.pid))))
@@ -231,18 +240,6 @@ def a_failed_write_stops_the_game():
     assert game.read_page() == "Starting the suspects, and checking the evidence...\n\n"
     assert game.process.wait() == 1 and b"can't write the record" in game.process.stderr.read()
     assert os.listdir(game.lab) == []
-
-    game = Recorded().begin()
-    message = game.limit_record(HEADING_SIZE + 6)
-    assert game.say("locks") == "\n"
-    game.expect_end(1, message)
-    assert marks(game.lab) == ["ann,,0,,,,,0,1,0"]
-
-    game = Recorded().begin()
-    message = game.limit_record(HEADING_SIZE + len("accuse archiver guess\nseed 4"))
-    assert "PARTIAL CREDIT: 25 of 100" in game.say("accuse archiver guess")
-    game.expect_end(1, message)
-    assert marks(game.lab) == ["ann,,0,,,,,0,1,0"]
 
 
 def a_mark_that_could_not_be_written_is_handed_over():
@@ -260,7 +257,61 @@ def a_mark_that_could_not_be_written_is_handed_over():
     assert marks(game.lab) == ["ann,,100,,,,,100,1,0"]
 
 
-with multiprocessing.get_context("fork").Pool(4) as pool:
+# Each step, the room that's left for its write, and how the record then ends and what it earns.
+FAILED_STEPS = [
+    ("state", [0, 6], None, None),
+    ("tamper", [0, 4, 25], None, None),
+    ("quit", [0, 5], "quit\nseed 4\n", 0),
+    ("accuse archiver guess", [28], "accuse archiver guess\nseed 4\n", 25),
+]
+
+
+def any_failed_write_is_handed_over(asked, step, room, ending, points):
+    game = Recorded().begin()
+    for question in asked:
+        game.say(question)
+    so_far = game.file().read_text()
+    message = game.limit_record(len(so_far) + room)
+    began = time.time()
+    if step == "tamper":
+        game.tamper()
+    else:
+        game.type(step)
+    page = game.read_page()
+    handout = game.expect_handout(1, message + (DIED if step == "tamper" else ""))
+
+    game.file().write_text(handout)
+    if ending:
+        assert handout == so_far + ending and "A solution" in page and "use --case" not in page
+        assert points == 0 or f"PARTIAL CREDIT: {points} of 100" in page, page
+        assert marks(game.lab) == [f"ann,,{points},,,,,{points},1,0"]
+    else:
+        assert page == "\n" and handout.startswith(so_far), (page, handout)
+        expect_void(handout.removeprefix(so_far), began)
+        Recorded(lab=game.lab).begin().say("accuse archiver guess")
+        assert marks(game.lab) == ["ann,,25,,,,,25,2,1"]
+
+
+def more_trouble_does_not_lose_the_handout(is_signal):
+    """The output has room for a newline, so the game is held up at the debrief."""
+    game = Recorded().begin()
+    room = fcntl.fcntl(game.process.stdout, fcntl.F_SETPIPE_SZ, 1)
+    Path(f"/proc/{game.process.pid}/fd/1").write_bytes(b"." * (room - 1))
+    so_far = game.file().read_text()
+    message = game.limit_record(len(so_far) + 1)
+    game.type("accuse archiver guess")
+    assert eventually(lambda: game.after_heading() == "a")
+
+    if is_signal:
+        game.process.send_signal(signal.SIGINT)
+        handout = game.expect_handout(-signal.SIGINT, message)
+    else:
+        game.process.stdout.close()
+        handout = game.expect_handout(1, message + "detective: \"standard output\": it's closed\n")
+    assert handout == f"{so_far}accuse archiver guess\nseed 4\n"
+
+
+with multiprocessing.get_context("fork").Pool(8) as pool:
     checks = [
         each_line_is_there_before_its_page,
         each_complaint_earns_the_points_that_were_shown,
@@ -270,11 +321,18 @@ with multiprocessing.get_context("fork").Pool(4) as pool:
         voiding_a_try_does_not_promote_one_that_was_open_beside_it,
         a_closed_pipe_or_a_kill_adds_no_ending,
         a_case_that_never_opens_leaves_no_file,
-        a_failed_write_stops_the_game,
+        a_record_that_cannot_be_begun_stops_the_game,
         a_mark_that_could_not_be_written_is_handed_over,
         a_signal_adds_no_ending,
         a_closed_terminal_adds_no_ending,
     ]
     checks += [partial(only_a_try_that_opens_after_the_void_counts, at) for at in [0, 3, 6]]
+    checks += [
+        partial(any_failed_write_is_handed_over, asked, step, room, ending, points)
+        for asked in [[], ["locks"]]
+        for step, rooms, ending, points in FAILED_STEPS
+        for room in rooms
+    ]
+    checks += [partial(more_trouble_does_not_lose_the_handout, each) for each in [False, True]]
     for outcome in [pool.apply_async(check) for check in checks]:
         outcome.get()
