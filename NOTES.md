@@ -56,8 +56,9 @@
 - The first four lines are on the disk before the complaint is shown, each `ask` before its answer, and the ending before the debrief.
 - An accusation is recorded in lower case with single spaces, and its citations in the order typed, repeats included.
 - A void's time is the next whole second, so that a try that opened earlier in the same second is skipped. The game waits for that second before it ends, so a replay is never skipped.
-- A record ends with `void` and its time whenever a question can't get a sound look at the helpers. A signal, a closed pipe or a failed write adds no ending, so that attempt counts, and earns 0.
+- A record ends with `void` and its time whenever a question can't get a sound look at the helpers. A signal or a closed pipe adds no ending, so that attempt counts, and earns 0.
 - If a write fails, the game says so and stops, without the complaint or the answer that was to follow. A case that was played to its end still gets its debrief, but no closing line.
+- If that's after the complaint was shown, the whole record is handed over on standard error, after every other error, even if a signal comes next. It leaves out a question whose answer wasn't shown, and an unfinished case is void from when the write failed. The file earns what it holds, usually 0, until it's replaced. A write that a signal cut short isn't a failed one.
 
 ### Marks
 - A record holds no score. It's graded again from its case, seed, questions and accusation, so what a seed deals mustn't change.

@@ -123,7 +123,7 @@ fn ask<E>(edit case: Case, question: Question, watch: fn() -> Survey fails E) ->
 fn ask_on_record<E>(
   edit case: Case,
   question: Question,
-  recorder: Recorder,
+  edit recorder: Recorder,
   watch: fn() -> Survey fails E,
 ) -> Text {
   claim case.continues(old case)
@@ -142,7 +142,7 @@ fn ask_on_record<E>(
     // A helper that's dying can spoil a look in many ways, and they all void the case. A signal
     // mustn't, or Ctrl-C would buy another first try.
     if e is not Mistake(_) and not tasks.is_canceled() {
-      recorder.void() catch unwritten { Log.line("detective: {unwritten}") }
+      recorder.void() catch _ {}  // The recorder keeps that failure, to be reported with this one.
     }
 
     fail e
@@ -158,7 +158,7 @@ fn show(page: Str) { io.write_stdout("{page}\n") }
 pub fn investigate<E>(
   edit case: Case,
   briefing: Str,
-  recorder: Recorder,
+  edit recorder: Recorder,
   watch: fn() -> Survey fails E,
 ) -> Accusation? {
   claim if succeeds and result is some(accusation) { accusation.cites_only_what_was_seen(case) }
@@ -189,6 +189,10 @@ pub fn investigate<E>(
     Recorder.add.calls.size == answers.page.calls.size and Recorder.add never failed
   }
 
+  // A write that fails stops the game, and is kept for the student to be told of.
+  claim if succeeds { Recorder.add never failed }
+  claim recorder.recalls_failure()
+
   var notes = List<Text>()
   show(briefing)
   show(pages.help(case))
@@ -202,7 +206,7 @@ pub fn investigate<E>(
     {
       match commands.parse((try line).utf8_lossy()) {
         :ask(question) => {
-          page = ask_on_record(edit case, question, recorder, watch)
+          page = ask_on_record(edit case, question, edit recorder, watch)
           show(page)
           notes.push(page)
         }

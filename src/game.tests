@@ -57,13 +57,8 @@ fn printed() -> Text { Stdout.out.utf8_lossy() }
 // Plays the sample case with this input, and returns the case as it was left.
 fn play(typed: [u8], left_out: [Question] = []) -> Case {
   Stdin.input = copy typed
-  var case = report_case([], left_out)
-  _ = investigate(
-    edit case,
-    "The briefing",
-    Recorder.off(),
-    () => survey_showing(report_evidence()),
-  )
+  var case = report_case([], left_out), recorder = Recorder.off()
+  _ = investigate(edit case, "The briefing", edit recorder, () => survey_showing(report_evidence()))
   case
 }
 
@@ -113,8 +108,8 @@ test "each prompt counts the turns left, however questions and free lines are mi
 
 test "an accusation is taken only once it cites what was observed" {
   Stdin.input = copy "pipes\naccuse courier 1 2\ncpu\naccuse courier 1 2\nwrites\n".bytes
-  var case = report_case([])
-  accusation = investigate(edit case, "", Recorder.off(), () => survey_showing(report_evidence()))
+  var case = report_case([]), recorder = Recorder.off()
+  accusation = investigate(edit case, "", edit recorder, () => survey_showing(report_evidence()))
   expect accusation == Accusation { accused: :courier, cited: [0, 1] }
   expect case.notebook.size == 2
   expect printed().count(Mistake.not_observed.advice) == 1
@@ -123,7 +118,8 @@ test "an accusation is taken only once it cites what was observed" {
 test "after the last answer nothing looks at the helpers, so tampering can't void the case" {
   Stdin.input = copy "pipes\nnotes\ncase\naccuse courier 1 2 3\n".bytes
   var case = report_case([:pipes, :cpu, :writes, :state, :locks]), watches = 0
-  accusation = investigate(edit case, "", Recorder.off(), () => {
+  var recorder = Recorder.off()
+  accusation = investigate(edit case, "", edit recorder, () => {
     watches += 1
     tampered_survey()
   })
@@ -179,27 +175,22 @@ fn recorded() -> Text {
   text.cut_text("turns 5\n").1 else panic("it has a heading")
 }
 
-// The game has waited for the void's time, which is in the second after the one that it began in.
-fn void_line(began: Moment) -> Text {
-  expect Clock.now().seconds() == began.seconds() + 1
-  record.spell([:void(Clock.now())])
-}
+fn void_line() -> Text { record.spell([:void(Clock.now() + 1s)]) }
 
 test "only answers are recorded, and not free lines, mistakes or a question too many" {
   Stdin.input = copy "{free_lines.join("\n")}\nASK Pipes\n{"cpu\n".repeat(5)}".bytes
   var case = report_case([])
-  recorder = begin_record(case)
-  _ = investigate(edit case, "", recorder, () => survey_showing(report_evidence()))
+  var recorder = begin_record(case)
+  _ = investigate(edit case, "", edit recorder, () => survey_showing(report_evidence()))
   expect recorded() == "ask pipes\n" + "ask cpu\n".repeat(4)
 }
 
 test "changed evidence is recorded as void alone" {
   Stdin.input = copy "cpu\npipes\n".bytes
   var case = report_case([])
-  recorder = begin_record(case)
-  began = Clock.now()
-  expect investigate(edit case, "", recorder, tampered_survey) fails Disturbed { .. }
-  expect recorded() == "ask cpu\n{void_line(began)}"
+  var recorder = begin_record(case)
+  expect investigate(edit case, "", edit recorder, tampered_survey) fails Disturbed { .. }
+  expect recorded() == "ask cpu\n{void_line()}"
 }
 
 data TooBusy {}
@@ -209,29 +200,28 @@ fn failing_watch() -> Survey { fail TooBusy {} }
 test "a watch that fails, as on a busy machine, is recorded as void" {
   Stdin.input = copy "cpu\n".bytes
   var case = report_case([])
-  recorder = begin_record(case)
-  began = Clock.now()
-  expect investigate(edit case, "", recorder, failing_watch) fails TooBusy {}
-  expect recorded() == void_line(began)
+  var recorder = begin_record(case)
+  expect investigate(edit case, "", edit recorder, failing_watch) fails TooBusy {}
+  expect recorded() == void_line()
 }
 
 test "a left-out question makes no watch, and adds nothing to the record" {
   Stdin.input = copy "locks\n".bytes
   var case = report_case([], left_out: [:locks])
-  recorder = begin_record(case)
-  expect investigate(edit case, "", recorder, failing_watch) is none
+  var recorder = begin_record(case)
+  expect investigate(edit case, "", edit recorder, failing_watch) is none
   expect recorded() == ""
 }
 
 test "an answer that can't be recorded isn't shown, and doesn't make the record void" {
   Stdin.input = copy "cpu\n".bytes
   var case = report_case([])
-  recorder = begin_record(case)
+  var recorder = begin_record(case)
   Fs.free_bytes = 0
   expect investigate(
     edit case,
     "",
-    recorder,
+    edit recorder,
     () => survey_showing(report_evidence()),
   ) fails NotRecorded { .. }
   expect recorded() == "" and not printed().contains("Observation")

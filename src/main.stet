@@ -17,7 +17,7 @@ import ./pages
 import ./procfs { Unreadable }
 import ./question_list { QuestionList }
 import ./record { Student }
-import ./recorder { Destination, Recorder }
+import ./recorder { Destination, NotRecorded, Recorder }
 import ./survey
 
 // Starts a family of misbehaving processes. Find the culprit before your turns run out.
@@ -157,6 +157,7 @@ fn run_case(
   allowance: Size,
   left_out: [Question],
   destination: Destination?,
+  edit recorder: Recorder,
 ) {
   proved require cast == casting.deal(cast.fault, seed)
   claim if fails Unfair(:too_few_turns(_)) { cast.fault.telltales().size > allowance }
@@ -176,13 +177,13 @@ fn run_case(
   // The attempt is on record before its complaint is even laid out.
   claim before pages.briefing(case, _) {
     if destination is some(place) {
-      any Recorder.add(recorder, lines) returned _ {
-        recorder.is_on() and record.is_heading(lines, place.student, case.fault, case.allowance)
+      any Recorder.add(used, lines) returned _ {
+        used.is_on() and record.is_heading(lines, place.student, case.fault, case.allowance)
       }
     }
   }
 
-  claim before Recorder.add(recorder, _) { recorder.is_on() == (destination is not none) }
+  claim before Recorder.add(used, _) { used.is_on() == (destination is not none) }
 
   // A seed or a suspect is recorded only after the case, as the ending that the student gave it.
   claim before Recorder.add(_, lines) {
@@ -211,8 +212,12 @@ fn run_case(
     (opened, seen) = game.open_case(cast, allowance, left_out, () => helpers.watch())
     var case = copy opened
     recorder = Recorder.begin(destination, opened)
-    accusation =
-      game.investigate(edit case, pages.briefing(opened, seen), recorder, () => helpers.watch())
+    accusation = game.investigate(
+      edit case,
+      pages.briefing(opened, seen),
+      edit recorder,
+      () => helpers.watch(),
+    )
     page = debrief.page(case, accusation)
     recorder.finish(accusation, seed) catch e {
       io.write_stdout(page)
@@ -225,7 +230,7 @@ fn run_case(
   io.write_stdout("\nAll the helpers have been stopped.\n")
 }
 
-fn play(options: Options, destination: Destination?) {
+fn play(options: Options, destination: Destination?, edit recorder: Recorder) {
   // A student is short of turns only if no case that they could be given fits, and is told at once.
   claim (fails Unfair(:too_few_turns(_))) == every fault: Fault { not options.admit(fault) }
   claim if fails Unfair(:too_few_turns(_)) {
@@ -255,7 +260,7 @@ fn play(options: Options, destination: Destination?) {
   seed = options.seed else Random.below(fresh_seeds)
   cast = casting.deal(options.choose_fault(seed), seed)
   allowance = options.allowance(cast.fault)
-  run_case(cast, seed, allowance, options.left_out(), destination)
+  run_case(cast, seed, allowance, options.left_out(), destination, edit recorder)
   io.write_stdout("To play this case again, use {options.replay(cast.fault, seed)}\n")
 }
 
@@ -268,11 +273,15 @@ fn play_and_report(options: Options, destination: Destination?) -> u8 {
     }
   }
 
-  play(options, destination) catch e {
-    // After a signal, a failure only says that some wait was cut short.
-    if tasks.is_canceled() { return 1 }
+  // It's kept out here so that a later failure can't hide a write that failed.
+  var recorder = Recorder.off()
+  play(options, destination, edit recorder) catch e {
+    if recorder.failure is some(unwritten) { Log.line("detective: {unwritten}") }
 
-    return match e {
+    exit_code: u8 = match e {
+      // After a signal, a failure only says that some wait was cut short.
+      _ if tasks.is_canceled() => 1
+      NotRecorded(_) if recorder.failure is not none => 1
       Unfair(:too_few_turns(needed)) if options.case is none =>
         io.report(2, "detective: every case needs at least {needed} turns")
       Unfair(:too_few_turns(needed)) =>
@@ -291,6 +300,9 @@ fn play_and_report(options: Options, destination: Destination?) -> u8 {
       )
       else => io.report(1, "detective: {e}")
     }
+
+    recorder.salvage()
+    return exit_code
   }
 
   0

@@ -33,12 +33,23 @@ pub NotRecorded is Shown {
   fn text(self) -> LogLine { "can't write the record: {@cause}" }
 }
 
-// It has no file in a game that isn't recorded.
-pub type Recorder { file: io.File? }
+pub type Recorder {
+  file: io.File?,  // None in a game that isn't recorded.
+  // What the file should hold. After a write has failed, that's more than it does.
+  lines: List<Line> = [],
+  pub readonly failure: NotRecorded? = none,
+}
 
 pub fn Recorder.off() -> Recorder { Recorder { file: none } }
 
 pub spec fn Recorder.is_on(self) -> Bool { @file is not none }
+
+// If a write has failed, and not because of a signal, this recorder knows.
+pub spec fn Recorder.recalls_failure(self) -> Bool {
+  every Recorder.add failed unwritten {
+    unwritten.cause.reason is :canceled or @failure is not none
+  }
+}
 
 // Puts a case that has just opened on record. If that fails, it leaves no file.
 pub fn Recorder.begin(destination: Destination?, case: Case) -> Recorder {
@@ -48,7 +59,7 @@ pub fn Recorder.begin(destination: Destination?, case: Case) -> Recorder {
     fail NotRecorded { cause }
   }
 
-  recorder = Recorder { file }
+  var recorder = Recorder { file }
 
   {
     recorder.add([
@@ -66,28 +77,6 @@ pub fn Recorder.begin(destination: Destination?, case: Case) -> Recorder {
   recorder
 }
 
-// The lines are on the disk when this returns.
-pub fn Recorder.add(self, lines: [Line]) {
-  claim if succeeds and @is_on() { io.File.sync returned _ }
-  claim before io.File.sync(_) { io.File.add returned _ }
-  claim before io.File.add(_, data) {
-    any record.spell(spelled) returned text { spelled == lines and data == text.bytes }
-  }
-
-  file = @file else return
-  {
-    file.add(record.spell(lines))
-    file.sync()
-  } catch cause {
-    fail NotRecorded { cause }
-  }
-}
-
-// There's no accusation if the student gave up.
-pub fn Recorder.finish(self, accusation: Accusation?, seed: Size) {
-  @add([if accusation is some(made) { :accuse(made) } else { :quit }, :seed(seed)])
-}
-
 // The end of the year 9999, after which a record can't spell a time.
 const last_second = 253_402_300_799
 
@@ -101,11 +90,51 @@ fn void_time(now: Moment) -> Moment {
   now.round_down(1s) + 1s
 }
 
-// Records that the case is void, and waits for the time that it gives, so that a replay counts.
-pub fn Recorder.void(self) {
-  if @file is none { return }
+// The lines are on the disk when this returns. If it fails, the game has to stop.
+pub fn Recorder.add(edit self, lines: [Line]) {
+  claim if succeeds and (old self).is_on() { io.File.sync returned _ }
+  claim before io.File.sync(_) { io.File.add returned _ }
+  claim before io.File.add(_, data) {
+    any record.spell(spelled) returned text { spelled == lines and data == text.bytes }
+  }
 
-  now = Clock.now()
-  @add([:void(void_time(now))])
-  _ = tasks.sleep(void_time(now) - now)
+  file = @file else return
+  {
+    file.add(record.spell(lines))
+    file.sync()
+  } catch cause {
+    // A signal mustn't void the case, or Ctrl-C would buy another first try.
+    if cause.reason is not :canceled {
+      @failure = NotRecorded { cause: copy cause }
+
+      // A question that isn't on record gets no answer.
+      if lines is [:ask(_)] {
+        @lines.push(:void(void_time(Clock.now())))
+      } else {
+        @lines.extend(lines)
+      }
+    }
+
+    fail NotRecorded { cause }
+  }
+
+  @lines.extend(lines)
+}
+
+// There's no accusation if the student gave up.
+pub fn Recorder.finish(edit self, accusation: Accusation?, seed: Size) {
+  @add([if accusation is some(made) { :accuse(made) } else { :quit }, :seed(seed)])
+}
+
+pub fn Recorder.void(edit self) { @add([:void(void_time(Clock.now()))]) }
+
+// Call this last, when a game has gone wrong. It gives the student a record that couldn't be
+// written, and waits for the time of a void, so that their next try counts.
+pub fn Recorder.salvage(self) {
+  if @failure is some(unwritten) {
+    request = "Give this to your teacher, to save in place of {unwritten.cause.path}:"
+    io.print_error("{request}\n{record.spell(@lines).trim_end()}")
+  }
+
+  if @lines.last() is some(:void(some(time))) { _ = tasks.sleep(min(time - Clock.now(), 1s)) }
 }

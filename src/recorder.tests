@@ -1,8 +1,9 @@
 import system { FakeDisk }
 import tasks
+import unix { FakeStderr, Stderr }
 import ./samples { report_case }
 
-with Fs, Disk, FileInfo, FileControl = FakeDisk.new()
+with Fs, Disk, FileInfo, FileControl = FakeDisk.new(), Stderr = FakeStderr.new()
 
 fn lab() -> Destination {
   io.make_folders("lab")
@@ -15,7 +16,7 @@ fn records() -> List<record.Record> {
 
 test "a record grows with the case, and each step survives a power cut" {
   steps = each(0..=2)
-  recorder = Recorder.begin(lab(), report_case([]))
+  var recorder = Recorder.begin(lab(), report_case([]))
   var expected = "student ann\n{Line.opened(Clock.now()).spelling()}\ncase report\nturns 5\n"
   if steps >= 1 {
     recorder.add([:ask(:cpu)])
@@ -44,7 +45,7 @@ test "games that open at the same instant get a file each, named in the order th
 test "games that are recorded side by side keep to their own files" {
   place = lab()
   _ = tasks.map_index(5, asked => {
-    recorder = Recorder.begin(place, report_case([]))
+    var recorder = Recorder.begin(place, report_case([]))
     for _ in 0..asked { recorder.add([:ask(:cpu)]) }
     asked
   })
@@ -57,6 +58,60 @@ test "a record that can't be begun leaves no file" {
   Fs.free_bytes = each(0, 20)
   expect Recorder.begin(place, report_case([])) fails NotRecorded { .. }
   expect io.list_names("lab").is_empty()
+}
+
+// Asks two questions, and ends the case in one of three ways. Returns how many were answered.
+fn play_until_failure(edit recorder: Recorder, ending: Str) -> Int {
+  for answered in 0..2 {
+    recorder.add([:ask(:cpu)]) catch _ { return answered }
+  }
+
+  match ending {
+    "void" => recorder.void() catch _ {}
+    "quit" => recorder.finish(none, 7) catch _ {}
+    else => recorder.finish(Accusation { accused: :courier, cited: [1] }, 7) catch _ {}
+  }
+
+  2
+}
+
+test "wherever the disk gives out, the whole record is in its file or is handed over" {
+  ending = each("void", "quit", "accuse courier 2")
+  var recorder = Recorder.begin(lab(), report_case([]))
+  name = io.list_names("lab")[0]
+  heading = io.read_text("lab/{name}")
+  if each(true, false) { Fs.free_bytes = each(0..45) } else { Fs.syncs_before_failure = each(0..4) }
+
+  void_line = record.spell([:void(Clock.now() + 1s)])
+  answered = play_until_failure(edit recorder, ending)
+  recorder.salvage()
+
+  last_lines = if answered < 2 or ending == "void" { void_line } else { "{ending}\nseed 7\n" }
+  whole = heading + "ask cpu\n".repeat(answered) + last_lines
+  if recorder.failure is none {
+    expect Stderr.bytes.is_empty() and io.read_text("lab/{name}") == whole
+  } else {
+    expect Stderr.bytes.utf8_lossy()
+      == "Give this to your teacher, to save in place of lab/{name}:\n{whole}"
+  }
+}
+
+test "a write that a signal cuts short earns no handout" {
+  var recorder = Recorder.begin(lab(), report_case([]))
+  Disk.sync_yielding.answer_next(:canceled)
+  expect recorder.add([:ask(:cpu)]) fails NotRecorded { .. }
+  recorder.salvage()
+  expect recorder.failure is none and Stderr.bytes.is_empty()
+}
+
+test "a void skips a try that's open by then, and not one that opens after the game" {
+  var recorder = Recorder.begin(lab(), report_case([]))
+  _ = tasks.sleep(Clock.now().round_up(1s) + each(0s, 1us, 500ms, 999_999us) - Clock.now())
+  before = Clock.now()
+  recorder.void()
+  recorder.salvage()
+  expect records()[0].ending is :void(some(time))
+    and before.seconds() < time.seconds() <= Clock.now().seconds()
 }
 
 test "a folder is checked without leaving anything in it" {
