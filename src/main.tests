@@ -157,13 +157,14 @@ fn write_record(name: Str, student: Str, opened: Str, case: Str, turns: Int, res
   )
 }
 
-// Each of `bad` is what's said of a record that's left out.
-fn expect_marks(rows: [Str], bad: [Str] = []) {
+// Each of `bad` is what's said of a record that's left out, and each remark of one that counts.
+fn expect_marks(rows: [Str], bad: [Str] = [], remarks: [Str] = []) {
   heading = "student,report,payroll,memory,battery,disk,defunct,total,attempts,voids\n"
   expect run_command("--marks lab") == CommandResult {
     exit_code: if bad.is_empty() { 0 } else { 1 },
     stdout: heading + rows.map(row => "{row}\n").join(""),
-    stderr: bad.map(reason => "detective: left out {reason}\n").join(""),
+    stderr: bad.map(reason => "detective: left out {reason}\n").join("")
+      + remarks.map(remark => "detective: {remark}\n").join(""),
   }
 }
 
@@ -290,6 +291,32 @@ test "a void skips nothing if it's bare, cut short or at another complaint" with
     ])
     expect_marks([
       "ann,100,,,,,,100,2,1", "bo,,100,,,,,100,2,1", "cy,,,,,,,0,2,1", "di,,0,,,,,0,2,0",
+    ])
+  })
+}
+
+test "a chosen seed is pointed out, if its try counts" with scenarios {
+  scenarios.run(main, autostart: false, () => {
+    write_payroll_tries([
+      ("ann", "30:00", "chosen seed\n{solved_payroll}"),
+      ("bo", "30:00", "chosen seed\nvoid 2027-01-08T09:31:00Z\n"),
+      ("bo", "32:00", by_locks),
+      ("cy", "30:00", "chosen seed\n"),
+    ])
+    expect_marks(["ann,,100,,,,,100,1,0", "bo,,85,,,,,85,2,1", "cy,,0,,,,,0,1,0"], remarks: [
+      "ann's payroll had a chosen seed",
+      "cy's payroll had a chosen seed",
+    ])
+  })
+}
+
+test "more turns than the default are pointed out, and fewer aren't" with scenarios {
+  scenarios.run(main, autostart: false, () => {
+    write_record("a.case", "ann", "08T09:30", "payroll", 9, solved_payroll)
+    write_record("b.case", "bo", "08T09:30", "payroll", 2, solved_payroll)
+    write_record("c.case", "bo", "08T09:40", "report", 5, solved_report)
+    expect_marks(["ann,,100,,,,,100,1,0", "bo,100,100,,,,,200,2,0"], remarks: [
+      "ann's payroll had 9 turns, not 4",
     ])
   })
 }
