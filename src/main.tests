@@ -321,6 +321,51 @@ test "more turns than the default are pointed out, and fewer aren't" with scenar
   })
 }
 
+type SpareTurns = Int where 0 <= it <= 4
+data Played { is_ann: Bool, fault: Fault, is_chosen: Bool, spare: SpareTurns, is_void: Bool }
+type Lab = List<Played> where it.size <= 20
+
+fn Played.student(self) -> Str {
+  if @is_ann { "ann" } else { "a..b-1" }
+}
+
+test "the teacher hears of each advantage in a try that counts, and of no other" (lab: Lab)
+    with scenarios {
+  needed = [3, 2, 2, 3, 2, 2]
+  var expected = ""
+  for student in ["a..b-1", "ann"] {
+    for fault in Fault.all {
+      first = lab.first_where(each => {
+        each.student() == student and each.fault == fault and not each.is_void
+      }) else continue
+
+      had = "detective: {student}'s {fault.name} had"
+      least = needed[Int(fault)]
+      if first.is_chosen { expected.add("{had} a chosen seed\n") }
+      if first.spare > 2 {
+        expected.add("{had} {least + first.spare} turns, not {least + 2}\n")
+      }
+    }
+  }
+
+  scenarios.run(main, autostart: false, () => {
+    write_file("lab/roster.txt", "")
+    for at, each in lab {
+      write_record(
+        "{99 - at}.case",
+        each.student(),
+        "08T09:{at.zero_pad(2)}",
+        each.fault.name,
+        needed[Int(each.fault)] + each.spare,
+        "{if each.is_chosen { "chosen seed\n" } else { "" }}{if each.is_void { "void\n" } else { "" }}",
+      )
+    }
+
+    marked = run_command("--marks lab")
+    expect marked.exit_code == 0 and marked.stderr == expected
+  })
+}
+
 test "an unfinished record earns nothing, and still counts" with scenarios {
   scenarios.run(main, autostart: false, () => {
     write_record("a.case", "s10", "08T09:30", "payroll", 4, "ask locks\nask state\n")

@@ -116,6 +116,17 @@ def each_complaint_earns_the_points_that_were_shown():
         assert marks(game.lab) == [f"ann,{cells},{shown},1,0"], game.file().read_text()
 
 
+def the_teacher_hears_of_a_real_advantage(seed, turns):
+    """The game is killed at its complaint, so all that tells of it has to be on record by then."""
+    game = Recorded(["--case", "payroll", *seed, *turns]).begin()
+    game.process.kill()
+    game.process.wait()
+    run = subprocess.run([os.environ["PROGRAM"], "--marks", game.lab], capture_output=True, text=True)
+    remarks = ["a chosen seed"] * bool(seed) + ["5 turns, not 4"] * (5 in turns)
+    assert run.stderr == "".join(f"detective: ann's payroll had {each}\n" for each in remarks), run
+    assert run.returncode == 0 and run.stdout.endswith("\nann,,0,,,,,0,1,0\n"), run
+
+
 def games_start_together_under_one_name():
     lab = tempfile.mkdtemp(dir=".")
     games = [Game(*PAYROLL, "--student", "ann", "--record", lab) for _ in range(8)]
@@ -334,5 +345,10 @@ with multiprocessing.get_context("fork").Pool(8) as pool:
         for room in rooms
     ]
     checks += [partial(more_trouble_does_not_lose_the_handout, each) for each in [False, True]]
+    checks += [
+        partial(the_teacher_hears_of_a_real_advantage, seed, turns)
+        for seed in [[], ["--seed", 0]]
+        for turns in [[], ["--turns", 4], ["--turns", 5]]
+    ]
     for outcome in [pool.apply_async(check) for check in checks]:
         outcome.get()
