@@ -53,7 +53,8 @@
 ### Records
 - `--student` and `--record` go together. One alone, a bad name, or a folder that's missing or can't be written is a wrong option. The folder is tried by making an empty `.probe` file there and removing it at once.
 - Each case that opens gets a new file, and no other case does. Its name is the student's and the microsecond when it opened, so attempts within one second sort in the order that they opened.
-- The first four lines are on the disk before the complaint is shown, each `ask` before its answer, and the ending before the debrief.
+- When `--seed` is given, `chosen seed` follows `turns`. Anywhere else, that line makes a record bad.
+- The first four lines and any `chosen seed` are on the disk before the complaint is shown, each `ask` before its answer, and the ending before the debrief.
 - An accusation is recorded in lower case with single spaces, and its citations in the order typed, repeats included.
 - A void's time is the next whole second, so that a try that opened earlier in the same second is skipped. The game waits for that second before it ends, so a replay is never skipped.
 - A record ends with `void` and its time whenever a question can't get a sound look at the helpers. A signal or a closed pipe adds no ending, so that attempt counts, and earns 0.
@@ -67,4 +68,5 @@
 - A game that's still being played is unfinished, and earns 0 for now.
 - A record has to be spelled as the game writes it. Capitals, extra spaces, blank lines, CR LF, leading zeros and other forms of the time make it bad. A last line without its newline is ignored, whatever it holds.
 - An impossible game is bad even if it's void or unfinished. A symbolic link is bad, wherever it leads.
+- `--marks` remarks on each attempt that counts, even one that earns 0, if it had a chosen seed or more turns than its complaint's default. The remarks come after the names of any bad records, in the table's order, with the seed first. An old record doesn't say whether its seed was chosen, so it's only remarked on for its turns.
 - `--marks` exits with 1 if any record is bad, and with 2 if it's given another option or can't list its folder.

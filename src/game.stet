@@ -16,9 +16,6 @@ import ./survey { Survey }
 // A watch can be unlucky, as when it catches a leak starting over, so it's tried this often.
 const max_watches = 8
 
-// The default allowance is the length of the known solution, and this many more.
-pub const spare_turns = 2
-
 // A claim can't name a parameter's calls, so every watch is made through this.
 fn look<E>(watch: fn() -> Survey fails E) -> Survey { watch() }
 

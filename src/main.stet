@@ -74,9 +74,7 @@ spec fn Options.can_deal(self, fault: Fault) -> Bool {
     and every question: Question { not (fault.is_telltale(question) and @leave_out(question)) }
 }
 
-fn Options.allowance(self, fault: Fault) -> Size {
-  @turns else (fault.telltales().size + game.spare_turns)
-}
+fn Options.allowance(self, fault: Fault) -> Size { @turns else fault.default_turns() }
 
 // Picks a complaint that fits the turns, and needs no left-out question. If none fits the turns,
 // fails with the fewest that would do.
@@ -154,6 +152,7 @@ claim never uses programs except [
 fn run_case(
   cast: Cast,
   seed: Size,
+  has_chosen_seed: Bool,
   allowance: Size,
   left_out: [Question],
   destination: Destination?,
@@ -178,7 +177,8 @@ fn run_case(
   claim before pages.briefing(case, _) {
     if destination is some(place) {
       any Recorder.add(used, lines) returned _ {
-        used.is_on() and record.is_heading(lines, place.student, case.fault, case.allowance)
+        used.is_on()
+          and record.is_heading(lines, place.student, case.fault, case.allowance, has_chosen_seed)
       }
     }
   }
@@ -211,7 +211,7 @@ fn run_case(
   family.with_helpers(cast, helpers => {
     (opened, seen) = game.open_case(cast, allowance, left_out, () => helpers.watch())
     var case = copy opened
-    recorder = Recorder.begin(destination, opened)
+    recorder = Recorder.begin(destination, opened, has_chosen_seed)
     accusation = game.investigate(
       edit case,
       pages.briefing(opened, seen),
@@ -257,10 +257,27 @@ fn play(options: Options, destination: Destination?, edit recorder: Recorder) {
     every question: Question { case.left_out.has(question) == options.leave_out(question) }
   }
 
+  // Before the complaint is out, a record says whether its seed was chosen.
+  claim before pages.briefing(_, _) {
+    if destination is not none {
+      any Recorder.add(_, lines) returned _ {
+        lines.has(:chosen_seed) == (options.seed is not none)
+      }
+    }
+  }
+
   seed = options.seed else Random.below(fresh_seeds)
   cast = casting.deal(options.choose_fault(seed), seed)
   allowance = options.allowance(cast.fault)
-  run_case(cast, seed, allowance, options.left_out(), destination, edit recorder)
+  run_case(
+    cast,
+    seed,
+    options.seed is not none,
+    allowance,
+    options.left_out(),
+    destination,
+    edit recorder,
+  )
   io.write_stdout("To play this case again, use {options.replay(cast.fault, seed)}\n")
 }
 

@@ -321,6 +321,22 @@ test "more turns than the default are pointed out, and fewer aren't" with scenar
   })
 }
 
+test "a misplaced chosen seed, or a void with half a time, makes a record bad" with scenarios {
+  scenarios.run(main, autostart: false, () => {
+    write_payroll_tries([
+      ("ann", "30:00", "ask locks\nchosen seed\naccuse archiver 1\nseed 4\n"),
+      ("bo", "30:00", "void 09:35\n"),
+      ("bo", "31:00", by_locks),
+      ("cy", "30:00", "chosen seed\nchosen seed\n{solved_payroll}"),
+    ])
+    expect_marks(["bo,,85,,,,,85,1,0"], bad: [
+      `lab/00.case: line 6 isn't what a record has there`,
+      `lab/01.case: line 5 isn't what a record has there`,
+      `lab/03.case: line 6 isn't what a record has there`,
+    ])
+  })
+}
+
 type SpareTurns = Int where 0 <= it <= 4
 data Played { is_ann: Bool, fault: Fault, is_chosen: Bool, spare: SpareTurns, is_void: Bool }
 type Lab = List<Played> where it.size <= 20

@@ -143,30 +143,49 @@ fn counted(attempts: [Attempt], fault: Fault) -> Attempt? {
   none
 }
 
-fn row(student: Student, attempts: [Attempt]) -> Text {
+// What a student gave themselves in a try, which its points don't show.
+fn advantages(record: Record) -> List<Text> {
+  var found = List<Text>()
+  if record.has_chosen_seed { found.push("a chosen seed") }
+
+  usual = record.fault.default_turns()
+  if record.allowance > usual { found.push("{record.allowance} turns, not {usual}") }
+  found
+}
+
+// The table, and what the teacher should know of the tries that count in it.
+data Sheet { text: Text, remarks: List<Text> = [] }
+
+fn Sheet.add_row(edit self, student: Student, attempts: [Attempt]) {
   var cells = "", total = 0
   for fault in Fault.all {
     if counted(attempts, fault) is some(first) {
       earned = points(first.record)
       cells.add_int(earned)
       total += earned
+      for advantage in advantages(first.record) {
+        @remarks.push("{student}'s {fault.name} had {advantage}")
+      }
     }
 
     cells.add(",")
   }
 
   voids = attempts.count(each => each.record.ending is :void(_))
-  "{student},{cells}{total},{attempts.size},{voids}\n"
+  @text.add("{student},{cells}{total},{attempts.size},{voids}\n")
 }
 
-fn sheet(attempts: [Attempt]) -> Text {
-  var text = "student,{Fault.all.map(fault => fault.name).join(",")},total,attempts,voids\n"
-  by_student = attempts.sorted_by(each => each.record.student[..])
-  for own in by_student.chunks_by(each => each.record.student[..]) {
-    text.add(row(own[0].record.student, own))
+fn sheet(attempts: [Attempt]) -> Sheet {
+  var marked = Sheet {
+    text: "student,{Fault.all.map(fault => fault.name).join(",")},total,attempts,voids\n",
   }
 
-  text
+  by_student = attempts.sorted_by(each => each.record.student[..])
+  for own in by_student.chunks_by(each => each.record.student[..]) {
+    marked.add_row(own[0].record.student, own)
+  }
+
+  marked
 }
 
 // A file that's too large for memory costs only its own record, and not the whole table.
@@ -205,6 +224,8 @@ pub fn print(path: Path) -> u8 {
     attempts.push(Attempt { file_name: system.raw_name_bytes(name), record: parsed })
   }
 
-  io.write_stdout(sheet(attempts)) catch e { return io.report(1, "detective: {e}") }
+  marked = sheet(attempts)
+  for remark in marked.remarks { Log.line("detective: {system.unquoted_line(remark)}") }
+  io.write_stdout(marked.text) catch e { return io.report(1, "detective: {e}") }
   exit_code
 }

@@ -13,20 +13,21 @@ fn payroll(file_name: Str, student: Str, time: Str, rest: Str) -> Attempt {
 test "the first try counts, even if a replay does better" {
   (ending, earned) = each(("quit\nseed 4\n", 0), ("ask locks\n", 0), (guessed, 25))
   attempts = [payroll("a", "ann", "09:30:01", solved), payroll("b", "ann", "09:30:00", ending)]
-  expect sheet(attempts) == "{heading}ann,,{earned},,,,,{earned},2,0\n"
+  expect sheet(attempts).text == "{heading}ann,,{earned},,,,,{earned},2,0\n"
   expect sheet(attempts.reversed()) == sheet(attempts)
 }
 
 test "within one second, the file's name decides" {
   attempts = [payroll("f9", "ann", "09:30:00", solved), payroll("f10", "ann", "09:30:00", guessed)]
-  expect sheet(attempts) == "{heading}ann,,25,,,,,25,2,0\n"
+  expect sheet(attempts).text == "{heading}ann,,25,,,,,25,2,0\n"
   expect sheet(attempts.reversed()) == sheet(attempts)
 }
 
 test "a void attempt is tallied, but leaves its cell for the next" {
   void = payroll("a", "ann", "09:30:00", "void\n")
-  expect sheet([copy void]) == "{heading}ann,,,,,,,0,1,1\n"
-  expect sheet([void, payroll("b", "ann", "09:31:00", solved)]) == "{heading}ann,,100,,,,,100,2,1\n"
+  expect sheet([copy void]).text == "{heading}ann,,,,,,,0,1,1\n"
+  expect sheet([void, payroll("b", "ann", "09:31:00", solved)]).text
+    == "{heading}ann,,100,,,,,100,2,1\n"
 }
 
 // With so few seconds and names, tries often overlap or tie.
@@ -85,7 +86,7 @@ test "voiding the try that counts never promotes one that was already open" (
 test "rows are in the byte order of the names" {
   attempts =
     ["s_1", "sa", "s9", "s10", "s.1", "s", "s-1"].map(name => payroll("a", name, "09:30:00", ""))
-  text = sheet(attempts)
+  text = sheet(attempts).text
   expect text.lines().map(line => line.cut(',').0).join(" ") == "student s s-1 s.1 s10 s9 s_1 sa"
 }
 

@@ -56,6 +56,11 @@ pub fn Fault.telltales(self) -> List<Question> {
   Question.all.filter(question => @is_telltale(question))
 }
 
+// The default allowance is the length of the known solution, and this many more.
+const spare_turns = 2
+
+pub fn Fault.default_turns(self) -> Size { @telltales().size + spare_turns }
+
 // Whether the known solution asks one of these questions.
 pub fn Fault.needs_any(self, questions: [Question]) -> Bool {
   questions.any(question => @is_telltale(question))

@@ -22,17 +22,25 @@ pub type Line =
   | opened(Moment)
   | case(Fault)
   | turns(Size)
+  | chosen_seed
   | ask(Question)
   | accuse(Accusation)
   | quit
   | seed(Size)
   | void(Moment?)  // An old record's has no time.
 
-pub spec fn is_heading(lines: [Line], student: Student, fault: Fault, allowance: Size) -> Bool {
-  lines is [:student(who), :opened(_), :case(dealt), :turns(turns)]
+pub spec fn is_heading(
+  lines: [Line],
+  student: Student,
+  fault: Fault,
+  allowance: Size,
+  has_chosen_seed: Bool,
+) -> Bool {
+  lines is [:student(who), :opened(_), :case(dealt), :turns(turns), ..]
     and who == student
     and dealt == fault
     and turns == allowance
+    and if has_chosen_seed { lines[4..] is [:chosen_seed] } else { lines.size == 4 }
 }
 
 pub spec fn is_ending(lines: [Line], accusation: Accusation?, seed: Size) -> Bool {
@@ -49,6 +57,7 @@ pub fn Line.spelling(self) -> Text {
     :opened(moment) => "opened {spell_time(moment)}"
     :case(fault) => "case {fault.name}"
     :turns(allowance) => "turns {allowance}"
+    :chosen_seed => "chosen seed"
     :ask(question) => "ask {question.name}"
     :accuse(made) if made.cited.is_empty() => "accuse {made.accused.name} guess"
     :accuse(made) =>
@@ -70,6 +79,7 @@ fn parse_line(bytes: [u8]) -> Line? {
     ("opened", some(moment)) => :opened(try time.parse(moment))
     ("case", some(name)) => :case(try Fault.from_name(name))
     ("turns", some(digits)) => :turns(try Size.of(try digits.parse_digits(10)))
+    ("chosen", some("seed")) => :chosen_seed
     ("ask", some(name)) => :ask(try Question.from_name(name))
     ("accuse", some(rest)) =>
       :accuse(commands.parse_accusation(rest.words().list()) catch _ { return none })
@@ -90,6 +100,7 @@ pub type Record {
   pub readonly opened: Moment,
   pub readonly fault: Fault,
   pub readonly allowance: Size,
+  pub readonly has_chosen_seed: Bool,
   pub readonly asked: List<Question>,
   pub readonly ending: Ending,
 }
@@ -130,7 +141,8 @@ pub fn parse(contents: [u8]) -> Record {
   [:student(student), :opened(opened), :case(fault), :turns(allowance), ..] =
     lines else fail Flaw.no_heading
 
-  var asked = List<Question>(), at = 4
+  has_chosen_seed = lines.get(4) is some(:chosen_seed)
+  var asked = List<Question>(), at = if has_chosen_seed { 5 } else { 4 }
   while lines.get(at) is some(:ask(question)) {
     asked.push(question)
     at += 1
@@ -151,5 +163,5 @@ pub fn parse(contents: [u8]) -> Record {
     fail Flaw.not_observed
   }
 
-  Record { student, opened, fault, allowance, asked, ending }
+  Record { student, opened, fault, allowance, has_chosen_seed, asked, ending }
 }

@@ -26,6 +26,7 @@ test "any game reads back as it was written" (
   seconds: u32,
   fault: Fault,
   turns: Size,
+  has_chosen_seed: Bool,
   asked: List<Question>,
   accused: Suspect,
   picks: List<u8>,
@@ -41,10 +42,18 @@ test "any game reads back as it was written" (
 
   made = Accusation { accused, cited }
   written = spell([:student("ann"), :opened(opened), :case(fault), :turns(allowance)])
+    + (if has_chosen_seed { spell([:chosen_seed]) } else { "" })
     + spell(asked.map(question => Line.ask(question)))
     + spell([:accuse(made), :seed(seed)])
-  expect parse(written)
-    == Record { student: "ann", opened, fault, allowance, asked, ending: :accused(made, seed) }
+  expect parse(written) == Record {
+    student: "ann",
+    opened,
+    fault,
+    allowance,
+    has_chosen_seed,
+    asked,
+    ending: :accused(made, seed),
+  }
 }
 
 test "a student's name" {
@@ -133,6 +142,23 @@ test "a line that's out of place is bad" {
   }
 
   expect parse(sample.replace("case payroll\nturns 4", "turns 4\ncase payroll")) fails :no_heading
+}
+
+test "chosen seed is good only once, and right after the turns" {
+  at = each(0..=8)
+  var lines = sample.lines().map(line => "{line}\n")
+  lines.insert(at, "chosen seed\n")
+  text = lines.join("")
+  if at < 4 {
+    expect parse(text) fails :no_heading
+  } else if at > 4 {
+    expect parse(text) fails Flaw.bad_line(at + 1)
+  } else {
+    expect parse(text) == Record { ..parse(sample), has_chosen_seed: true }
+    for wrong in ["chosen", "chosen seed 4", "chosen  seed", "Chosen seed"] {
+      expect parse(text.replace("chosen seed", wrong)) fails Flaw.bad_line(5)
+    }
+  }
 }
 
 test "an impossible game is bad, however it ends" {

@@ -52,7 +52,11 @@ pub spec fn Recorder.recalls_failure(self) -> Bool {
 }
 
 // Puts a case that has just opened on record. If that fails, it leaves no file.
-pub fn Recorder.begin(destination: Destination?, case: Case) -> Recorder {
+pub fn Recorder.begin(
+  destination: Destination?,
+  case: Case,
+  has_chosen_seed: Bool = false,
+) -> Recorder {
   place = destination else return Recorder.off()
   opened = Clock.now()
   (path, file) = place.create_file(opened, record.extension) catch cause {
@@ -60,14 +64,16 @@ pub fn Recorder.begin(destination: Destination?, case: Case) -> Recorder {
   }
 
   var recorder = Recorder { file }
+  var heading: List<Line> = [
+    :student(place.student),
+    :opened(opened),
+    :case(case.fault),
+    :turns(case.allowance),
+  ]
+  if has_chosen_seed { heading.push(:chosen_seed) }
 
   {
-    recorder.add([
-      :student(place.student),
-      :opened(opened),
-      :case(case.fault),
-      :turns(case.allowance),
-    ])
+    recorder.add(heading)
     io.sync_parent(path) catch cause { fail NotRecorded { cause } }
   } catch e {
     as_cleanup(() => io.remove(path)) catch stuck { Log.line("detective: can't remove {stuck}") }

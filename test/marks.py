@@ -54,7 +54,7 @@ os.mkdir("large")
 students = [f"s{number:04}" for number in range(1000)]
 for student in students:
     write_record(f"large/{student}-1.case", student, "void\n")
-    write_record(f"large/{student}-2.case", student, SOLVED)
+    write_record(f"large/{student}-2.case", student, f"chosen seed\n{SOLVED}")
     write_record(f"large/{student}-3.case", student, "points 100\n")
 citations = " ".join(str(number + 1) for number in range(200_000))
 long_game = "ask cpu\n" * 199_998 + SOLVED.replace("1 2", citations)
@@ -62,5 +62,8 @@ write_record("large/long.case", "zed", long_game, turns=2**56)
 
 exit_code, table, errors = marks("large")
 rows = "".join(f"{student},,100,,,,,100,2,1\n" for student in students)
-assert (exit_code, len(errors)) == (1, 1000), (exit_code, errors[-1:])
+remarks = [f"detective: {student}'s payroll had a chosen seed" for student in students]
+remarks.append(f"detective: zed's payroll had {2**56} turns, not 4")
+assert exit_code == 1 and all(" left out " in line for line in errors[:1000]), errors[:1]
+assert errors[1000:] == remarks, errors[-1:]
 assert table == f"{HEADING}{rows}zed,,100,,,,,100,1,0\n"

@@ -25,7 +25,6 @@ for inherited in [signal.SIGINT, signal.SIGHUP]:
 
 os.environ["TZ"] = "EST5"
 PAYROLL = ["--case", "payroll", "--seed", 4]
-HEADING_SIZE = len("student ann\nopened 2027-01-08T09:30:00Z\ncase payroll\nturns 4\n")
 DIED = "detective: the digest has died, so the case is void\n"
 
 # A development build's runtime says this of a failed write, before the game can. Others don't.
@@ -44,7 +43,7 @@ class Recorded(Game):
         return file
 
     def after_heading(self):
-        return self.file().read_text().split("\n", 4)[4]
+        return self.file().read_text().split("\nchosen seed\n")[1]
 
     def tamper(self):
         os.kill(self.pids["digest"], signal.SIGKILL)
@@ -75,14 +74,15 @@ def seconds(moment):
 
 
 def marks(lab):
-    table = subprocess.check_output([os.environ["PROGRAM"], "--marks", lab], text=True)
+    command = [os.environ["PROGRAM"], "--marks", lab]
+    table = subprocess.check_output(command, text=True, stderr=subprocess.PIPE)
     return table.splitlines()[1:]
 
 
 def each_line_is_there_before_its_page():
     started = int(time.time())
     game = Recorded(umask=0o026).begin()
-    form = r"student ann\nopened (\S+Z)\ncase payroll\nturns 4\n"
+    form = r"student ann\nopened (\S+Z)\ncase payroll\nturns 4\nchosen seed\n"
     opened = re.fullmatch(form, game.file().read_text())[1]
     assert started <= seconds(opened) <= time.time()
     assert re.fullmatch(r"ann-\d{16}\.case", game.file().name)
@@ -121,7 +121,8 @@ def the_teacher_hears_of_a_real_advantage(seed, turns):
     game = Recorded(["--case", "payroll", *seed, *turns]).begin()
     game.process.kill()
     game.process.wait()
-    run = subprocess.run([os.environ["PROGRAM"], "--marks", game.lab], capture_output=True, text=True)
+    command = [os.environ["PROGRAM"], "--marks", game.lab]
+    run = subprocess.run(command, capture_output=True, text=True)
     remarks = ["a chosen seed"] * bool(seed) + ["5 turns, not 4"] * (5 in turns)
     assert run.stderr == "".join(f"detective: ann's payroll had {each}\n" for each in remarks), run
     assert run.returncode == 0 and run.stdout.endswith("\nann,,0,,,,,0,1,0\n"), run

@@ -36,9 +36,10 @@ def the_readme_example_earns_full_credit_on_record():
     game.expect_end(0)
 
     [file] = lab.iterdir()
-    rest = "case payroll\nturns 4\nask locks\nask state\naccuse archiver 1 2\nseed 4\n"
+    rest = "case payroll\nturns 4\nchosen seed\nask locks\nask state\naccuse archiver 1 2\nseed 4\n"
     assert file.read_text().split("\n", 2)[2] == rest
-    table = subprocess.check_output([os.environ["PROGRAM"], "--marks", lab], text=True)
+    command = [os.environ["PROGRAM"], "--marks", lab]
+    table = subprocess.check_output(command, text=True, stderr=subprocess.PIPE)
     assert table.splitlines()[1:] == ["ann,,100,,,,,100,1,0"], table
 
 
