@@ -10,6 +10,7 @@ test parse {
 
 expect parse(each("pipe", "ask", "ask me", "who did it", "notes 1")) fails :unknown
 expect parse("cpu memory") fails :one_at_a_time
+expect parse("ask locks state") fails :one_at_a_time
 
 test "no command hides a question" {
   question = each(Question.all)
