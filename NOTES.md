@@ -30,6 +30,7 @@
 - A shared seed is for practice. Whoever has it can type `quit` and read the solution.
 - Seeds whose usual complaint doesn't fit the turns, or needs a left-out question, are spread evenly over the complaints that remain.
 - A refusal for too few turns prints nothing on standard output. It says "this case needs at least N turns" of a named case, and otherwise "every case needs at least 2 turns", whatever the seed.
+- A question with any more words after it is told to ask one at a time, whether or not `ask` comes first.
 - Asking a question again takes a fresh look, and costs another turn.
 - A question watches the processes for one second. If what it sees doesn't match the verified evidence, it watches again, up to eight times in all, for the same one turn.
 - A crowded machine can stretch that second to two. A watch that takes longer, as after Ctrl-Z, is thrown away and begun again. After eight of those in a row, the case ends unscored.

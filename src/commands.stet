@@ -44,7 +44,7 @@ pub fn parse(line: Str) -> Command {
     ["help" | "?"] => :help
     ["quit" | "exit"] => :quit
     [word] | ["ask", word] => :ask(Question.from_name(word) else fail Mistake.unknown)
-    [word, ..] => fail if Question.from_name(word) is none {
+    ["ask", word, ..] | [word, ..] => fail if Question.from_name(word) is none {
       Mistake.unknown
     } else {
       :one_at_a_time
