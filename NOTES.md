@@ -1,7 +1,7 @@
 # Notes
 
 ## Open questions about the spec
-- Is it right that `--without` also leaves out each complaint whose known solution asks a left-out question? The ticket lets it go with any option, but `--case report --without pipes` can't earn full credit, which breaks rule 2. So that's refused, and with no `--case` another complaint is dealt. It goes by the complaint, whatever the seed. Some seeds of `payroll` without `state`, `memory` without `memory`, `battery` without `cpu` and `disk` without `writes` could still be solved, because a stopped process does no work. They're refused too, since the solution in their debrief would answer the left-out question.
+None.
 
 ## Rules that must always hold
 1. I'm never given a case whose telltale evidence wasn't seen in the running processes first.
@@ -47,6 +47,7 @@
 
 ### Left-out questions
 - `--without` takes questions in lower case, joined by commas with no spaces. An empty list, an empty item or any other word is a wrong option. If it's given more than once, all of its lists count.
+- It also leaves out each complaint whose known solution needs a left-out question, whatever the seed, even a seed that could be solved another way.
 - Asking a left-out question says that it isn't part of this lab, even with no turns left. That's free, looks at no helper and isn't recorded. A line with several questions is still told to ask one at a time.
 - Too few turns are refused first, in the same words with or without it. Otherwise, if the named case or every case that fits the turns needs a left-out question, the refusal names `--without`. It starts no helper, and prints nothing on standard output.
 - A record doesn't say what was left out, so marking doesn't check that a student gave `--without`.
