@@ -6,7 +6,7 @@ import sys
 import time
 
 sys.dont_write_bytecode = True
-from student import Game, state_of
+from student import Game, descendants, state_of
 
 PTRACE_SEIZE = 0x4206
 PTRACE_O_TRACEEXIT = 0x40
@@ -43,6 +43,15 @@ assert "FULL CREDIT: 100 of 100 points" in debrief, game.process.stderr.read()
 assert "All the helpers have been stopped." in debrief, game.process.stderr.read()
 assert game.process.wait() == 0 and time.monotonic() - accused < 10
 expect_only_zombies(game, [culprit])
+
+# A helper's child can't be collected either, and the game doesn't wait for that.
+game = Game("--case", "defunct", "--seed", 1).begin()
+[worker] = [pid for each in game.pids.values() for pid in descendants(each) if state_of(pid) != "Z"]
+attach(worker)
+gave_up = time.monotonic()
+assert "All the helpers have been stopped." in game.say("quit"), game.process.stderr.read()
+assert game.process.wait() == 0 and time.monotonic() - gave_up < 10
+expect_only_zombies(game, [worker])
 
 # This tracer, like a suspended strace, holds a helper on its way out, so it can't even die. The
 # game has to say so and fail, but only after the verdict, and it still stops the others.
