@@ -325,7 +325,7 @@ fn play_and_report(options: Options, destination: Destination?) -> u8 {
   0
 }
 
-fn main() -> u8 {
+pub fn main() -> u8 {
   if Env.args() is ["--helper"] {
     helper.run() catch e { return io.report(1, "helper: {e}") }
     return 0

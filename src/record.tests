@@ -5,7 +5,7 @@ const sample = "{heading}ask locks\nask state\naccuse archiver 1 2\nseed 4\n"
 
 fn moment(text: Str) -> Moment { time.parse(text) else panic("it's a time") }
 
-test "a record is spelled as the ticket shows, with the time cut to its second" {
+test "a record is spelled a line at a time, with its times cut to the second" {
   expect spell([
     :student("ann"),
     :opened(moment("2027-01-08T10:30:00.999999+01:00")),
