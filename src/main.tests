@@ -107,10 +107,12 @@ test "a named case that needs a left-out question is refused, and not swapped" w
       "--case report --without children,pipes",
       "this case needs pipes, which --without leaves out",
     )
-    expect_refusal(
-      "--case payroll --seed 4 --turns 9 --without state,cpu,locks",
-      "this case needs locks,state, which --without leaves out",
-    )
+    for turns in ["", "--turns 9"] {
+      expect_refusal(
+        "--case payroll --seed 4 {turns} --without state,cpu,locks",
+        "this case needs locks,state, which --without leaves out",
+      )
+    }
   })
 }
 

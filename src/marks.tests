@@ -81,6 +81,29 @@ test "each record earns what the game gives" with scenarios {
   })
 }
 
+test "the other four complaints are marked by their own facts" with scenarios {
+  scenarios.run(main.main, autostart: false, () => {
+    write_record("a", "ann", 30m, :memory, 4, accusing("courier 1 2", "memory reads", seed: 10))
+    write_record("b", "ann", 35m, :battery, 5, accusing("fetcher 1 3", "cpu reads writes", seed: 0))
+    write_record("c", "ann", 40m, :disk, 4, accusing("exporter 1", "files", seed: 1))
+    write_record("d", "ann", 45m, :defunct, 4, accusing("digest 2", "children state", seed: 1))
+    expect_marks(["ann,,,100,85,70,40,295,4,0"])
+  })
+}
+
+test "a record earns points for the rule that a stopped process does no work" with scenarios {
+  scenarios.run(main.main, autostart: false, () => {
+    by_all_work = accusing("archiver 1 2 3 4", asked: "cpu memory reads writes", seed: 4)
+    write_record("a", "ann", 30m, :payroll, 4, accusing("archiver 1", "cpu", seed: 4))
+    write_record("b", "bo", 30m, :payroll, 4, by_all_work)
+    write_record("c", "cy", 30m, :memory, 4, accusing("courier 1", "state", seed: 10))
+    write_record("d", "di", 30m, :disk, 4, accusing("exporter 1 2", "files state", seed: 1))
+    expect_marks([
+      "ann,,55,,,,,55,1,0", "bo,,70,,,,,70,1,0", "cy,,,40,,,,40,1,0", "di,,,,,100,,100,1,0",
+    ])
+  })
+}
+
 test "a record earns what its game gave, whatever the answers that had no bearing" (
   fault: Fault,
   seed: Size,
@@ -289,6 +312,20 @@ test "more turns than the default are pointed out, and fewer aren't" with scenar
   })
 }
 
+test "the remarks are in the table's order, with the seed first" with scenarios {
+  scenarios.run(main.main, autostart: false, () => {
+    write_record("a", "ann", 30m, :payroll, 4, void_at(20m))  // The clock was set back.
+    write_record("b", "ann", 30m, :payroll, 9, "chosen seed\n{solved_payroll}")
+    write_record("c", "ann", 40m, :report, 6, "chosen seed\nquit\nseed 3\n")
+    expect_marks(["ann,0,100,,,,,100,3,1"], remarks: [
+      "ann's report had a chosen seed",
+      "ann's report had 6 turns, not 5",
+      "ann's payroll had a chosen seed",
+      "ann's payroll had 9 turns, not 4",
+    ])
+  })
+}
+
 type SpareTurns = Int where 0 <= it <= 4
 data Played { is_ann: Bool, fault: Fault, is_chosen: Bool, spare: SpareTurns, is_void: Bool }
 type Lab = List<Played> where it.size <= 20
@@ -365,6 +402,24 @@ test "a misplaced chosen seed, or a void with half a time, makes a record bad" w
       `lab/00.case: line 6 isn't what a record has there`,
       `lab/01.case: line 5 isn't what a record has there`,
       `lab/03.case: line 6 isn't what a record has there`,
+    ])
+  })
+}
+
+test "a record that's spelled another way is bad, but not for a last line that's cut short"
+    with scenarios {
+  scenarios.run(main.main, autostart: false, () => {
+    good = record_text("ann", 30m, :payroll, 4, solved_payroll)
+    write_file("lab/a.case", good.replace("\n", "\r\n"))
+    write_file("lab/b.case", good.replace("turns 4", "turns 04"))
+    write_file("lab/c.case", good.replace("locks", "LOCKS"))
+    write_file("lab/d.case", "{good}\n")
+    write_record("e", "ed", 30m, :payroll, 4, "{solved_payroll}points 100")
+    expect_marks(["ed,,100,,,,,100,1,0"], bad: [
+      `lab/a.case: line 1 isn't what a record has there`,
+      `lab/b.case: line 4 isn't what a record has there`,
+      `lab/c.case: line 5 isn't what a record has there`,
+      `lab/d.case: line 9 isn't what a record has there`,
     ])
   })
 }
