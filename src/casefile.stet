@@ -127,7 +127,7 @@ pub fn Case.agrees_with(self, observation: Observation) -> Bool {
 }
 
 // Spends a turn on an observation.
-pub fn Case.record(edit self, observation: Observation) {
+pub fn Case.spend_turn(edit self, observation: Observation) {
   proved require @turns_left() > 0, @agrees_with(observation)
   proved require not @left_out.has(observation.question)
   claim self == Case { ..old self, notebook: old @notebook + [observation] }

@@ -166,17 +166,19 @@ fn Family.kill_members(self) -> Bool {
   have_gone
 }
 
-// This process's children that it didn't start itself, whether they're running or not.
-fn list_strays() -> List<Int> {
+// The children that the game has inherited, and didn't start, whether they're running or not. Some
+// are the helpers' descendants. The rest are the user's: if the game took a shell's place by
+// `exec`, it has that shell's jobs, and whatever they leave behind.
+fn list_inherited() -> List<Int> {
   (:ok(running), :ok(exited)) =
     (Exec.adopted(), Exec.unreaped()) else fail error.other("can't wait for the helpers' children")
 
   running + exited
 }
 
-// Collects the children that were killed with the members, and returns whether they are all dead.
-// They're known by their groups. Any other stray is the user's, as after a shell's `exec`.
-fn Family.collect_orphans(self) -> Bool {
+// Collects the descendants that were killed with the members, and returns whether they are all
+// dead. An inherited child is one of those only if it's in a member's process group.
+fn Family.collect_descendants(self) -> Bool {
   claim before Exec.take_adopted(pid) {
     any procfs.group_of(seen) returned group {
       seen == pid and any member in @members { group == member.pid }
@@ -192,12 +194,13 @@ fn Family.collect_orphans(self) -> Bool {
   ]
 
   var have_gone = true
-  for pid in list_strays() {
+  for pid in list_inherited() {
     group = procfs.group_of(pid) else continue
     if not @members.any(member => member.pid == group) { continue }
 
-    :ok(orphan) = Exec.take_adopted(pid) else continue  // One that has just died is listed twice.
-    if tasks.limit_waits(1s, () => exec.wait_for_end(orphan)) is :timed_out
+    // One that has just died is listed twice.
+    :ok(descendant) = Exec.take_adopted(pid) else continue
+    if tasks.limit_waits(1s, () => exec.wait_for_end(descendant)) is :timed_out
         and not wait_for_death(pid) {
       have_gone = false
     }
@@ -206,16 +209,16 @@ fn Family.collect_orphans(self) -> Bool {
   have_gone
 }
 
-// Kills the members and their children, and waits until they're gone, even after Ctrl-C.
+// Kills the members and their descendants, and waits until they're gone, even after Ctrl-C.
 fn Family.stop(edit self) {
   claim exec.stop.calls.size == @members.size
   claim if succeeds {
-    Family.kill_members returned true and Family.collect_orphans returned true
+    Family.kill_members returned true and Family.collect_descendants returned true
   }
 
   tasks.uncanceled(patience, () => {
     have_gone = @kill_members()
-    if not @collect_orphans() or not have_gone {
+    if not @collect_descendants() or not have_gone {
       fail error.other("a helper was killed, but hasn't gone yet")
     }
   })
@@ -231,7 +234,7 @@ pub fn with_helpers<T: Owned, E>(cast: Cast, investigate: fn(Family) -> T fails 
   claim exec.stop.calls.size == started_count()
   claim if succeeds { Family.stop returned _ }
 
-  // The helpers' children come to this process when the helpers die, so that it can collect them.
+  // From now on the game inherits a helper's descendants when it dies, and so can collect them.
   if Exec.adopt_orphans() is :failed(cause) { fail error.other("can't adopt orphans: {cause}") }
 
   io.with_temp_folder(folder => {

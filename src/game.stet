@@ -108,7 +108,7 @@ fn ask<E>(edit case: Case, question: Question, watch: fn() -> Survey fails E) ->
     seen = look(watch)
     observation = survey.observe(seen, question)
     if case.agrees_with(observation) {
-      case.record(observation)
+      case.spend_turn(observation)
       return answers.page(case.notebook.size, question, seen)
     }
   }
@@ -137,7 +137,7 @@ fn ask_on_record<E>(
 
   page = ask(edit case, question, watch) catch e {
     // A helper that's dying can spoil a look in many ways, and they all void the case. A signal
-    // mustn't, or Ctrl-C would buy another first try.
+    // mustn't, or Ctrl-C would buy another first attempt.
     if e is not Mistake(_) and not tasks.is_canceled() {
       recorder.void() catch _ {}  // The recorder keeps that failure, to be reported with this one.
     }

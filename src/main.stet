@@ -146,7 +146,7 @@ claim never uses programs except [
   exec.stop,
   exec.ChildCleanup,  // Dropping a Child.
   Exec.adopt_orphans,
-  family.Family.collect_orphans,
+  family.Family.collect_descendants,
 ]
 
 fn run_case(
@@ -283,7 +283,7 @@ fn play(options: Options, destination: Destination?, edit recorder: Recorder) {
 
 fn play_and_report(options: Options, destination: Destination?) -> u8 {
   // Once the complaint is out, a write that fails never costs the student their record, whatever
-  // else goes wrong. One that a signal cut short doesn't count, or Ctrl-C would buy another try.
+  // else goes wrong. One that a signal cut short doesn't count, or Ctrl-C would buy a new attempt.
   claim after pages.briefing returned _ {
     after Recorder.add failed unwritten {
       unwritten.cause.reason is :canceled or io.print_error called

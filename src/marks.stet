@@ -6,7 +6,7 @@ import ./casefile { Case }
 import ./casting
 import ./grading { Accusation }
 import ./mystery { Fault, Observation, Suspect }
-import ./record { Flaw, Record, Student }
+import ./record as record_form { Flaw, Record, Student }
 
 // The record tells of this case: its seed dealt the suspects, and its questions filled the
 // notebook.
@@ -28,7 +28,7 @@ fn replay(record: Record, seed: Size) -> Case {
   }
 
   for question in record.asked {
-    case.record(Observation { question, answer: case.evidence[Int(question)] })
+    case.spend_turn(Observation { question, answer: case.evidence[Int(question)] })
   }
 
   case
@@ -87,7 +87,7 @@ spec fn Attempt.is_no_later_than(self, other: Attempt) -> Bool {
     or (@record.opened == other.record.opened and @file_name <= other.file_name)
 }
 
-// The other try at this complaint opened before this one became void, which was by `void_by`.
+// The other attempt at this complaint opened before this one became void, which was by `void_by`.
 spec fn Attempt.overlaps(self, other: Attempt, void_by: Moment?) -> Bool {
   @record.fault == other.record.fault
     and @is_no_later_than(other)
@@ -102,7 +102,8 @@ fn counted(attempts: [Attempt], fault: Fault) -> Attempt? {
     attempts.has(first) and first.record.fault == fault and first.record.ending is not :void(_)
   }
 
-  // A replay never takes the place of an earlier try, unless that was void or opened in a void one.
+  // A replay never takes the place of an earlier attempt, unless that was void or opened in a void
+  // one.
   claim every other in attempts {
     if other.record.fault == fault and other.record.ending is not :void(_) {
       (result is some(first) and first.is_no_later_than(other))
@@ -110,7 +111,7 @@ fn counted(attempts: [Attempt], fault: Fault) -> Attempt? {
     }
   }
 
-  // A try that opened while an earlier one could still count never counts in its place.
+  // An attempt that opened while an earlier one could still count never counts in its place.
   claim every other in attempts {
     if result is some(first)
         and other.record.fault == fault
@@ -121,18 +122,18 @@ fn counted(attempts: [Attempt], fault: Fault) -> Attempt? {
     }
   }
 
-  tries = attempts
+  in_order = attempts
     .filter(each => each.record.fault == fault)
     .sorted_by(each => (each.record.opened, each.file_name[..]))
 
-  // The tries that opened before this are skipped.
-  var cutoff = (try tries.first()).record.opened
-  for at, each in tries {
-    invariant cutoff == tries[0].record.opened
-      or any voided in 0..at { tries[voided].record.ending == :void(cutoff) }
+  // The attempts that opened before this are skipped.
+  var cutoff = (try in_order.first()).record.opened
+  for at, each in in_order {
+    invariant cutoff == in_order[0].record.opened
+      or any voided in 0..at { in_order[voided].record.ending == :void(cutoff) }
     invariant every done in 0..at {
-      (tries[done].record.ending is :void(voided) and (voided else cutoff) <= cutoff)
-        or any earlier in attempts { earlier.overlaps(tries[done], cutoff) }
+      (in_order[done].record.ending is :void(voided) and (voided else cutoff) <= cutoff)
+        or any earlier in attempts { earlier.overlaps(in_order[done], cutoff) }
     }
 
     if each.record.opened < cutoff { continue }
@@ -143,7 +144,7 @@ fn counted(attempts: [Attempt], fault: Fault) -> Attempt? {
   none
 }
 
-// What a student gave themselves in a try, which its points don't show.
+// What a student gave themselves in an attempt, which its points don't show.
 fn advantages(record: Record) -> List<Text> {
   var found = List<Text>()
   if record.has_chosen_seed { found.push("a chosen seed") }
@@ -153,7 +154,7 @@ fn advantages(record: Record) -> List<Text> {
   found
 }
 
-// The table, and what the teacher should know of the tries that count in it.
+// The table, and what the teacher should know of the attempts that count in it.
 data Sheet { text: Text, remarks: List<Text> = [] }
 
 fn Sheet.add_row(edit self, student: Student, attempts: [Attempt]) {
@@ -190,7 +191,7 @@ fn sheet(attempts: [Attempt]) -> Sheet {
 
 // A file that's too large for memory costs only its own record, and not the whole table.
 fn read_record(folder: io.Folder, name: Str) -> Record {
-  tasks.isolated(() => record.parse(folder.read(name))) catch tasks.StopReport(stop) {
+  tasks.isolated(() => record_form.parse(folder.read(name))) catch tasks.StopReport(stop) {
     fail folder.error(name, if stop.reason is :memory { :too_large } else { :other })
   }
 }
@@ -211,7 +212,7 @@ pub fn print(path: Path) -> u8 {
 
   var attempts = List<Attempt>(), exit_code: u8 = 0
   for name in names {
-    if not name.ends_with(record.extension) { continue }
+    if not name.ends_with(record_form.extension) { continue }
     parsed = read_record(folder, name) catch e {
       exit_code = match e {
         Flaw(flaw) => io.report(1, "detective: left out {folder.name_of(name)}: {flaw}")

@@ -117,7 +117,7 @@ test "a record earns what its game gave, whatever the answers that had no bearin
   for position, (noise, is_cited) in looks {
     question = noise.question
     planted = Observation { question, answer: cast.evidence()[Int(question)] }
-    case.record(if culprit_shows(fault, question) is none { noise } else { planted })
+    case.spend_turn(if culprit_shows(fault, question) is none { noise } else { planted })
     lines.push(:ask(question))
     if is_cited { made.cited.push(position) }
   }

@@ -87,7 +87,7 @@ pub fn Recorder.begin(
 const last_second = 253_402_300_799
 
 // A record keeps whole seconds, so a void is dated at the next one. That's after the `opened` of
-// every try that's already open, even one that opened in this second.
+// every attempt that's already open, even one that opened in this second.
 fn void_time(now: Moment) -> Moment {
   claim every opened: Moment {
     if opened <= now and now.seconds() < last_second { opened.seconds() < result.seconds() }
@@ -109,7 +109,7 @@ pub fn Recorder.add(edit self, lines: [Line]) {
     file.add(record.spell(lines))
     file.sync()
   } catch cause {
-    // A signal mustn't void the case, or Ctrl-C would buy another first try.
+    // A signal mustn't void the case, or Ctrl-C would buy another first attempt.
     if cause.reason is not :canceled {
       @failure = NotRecorded { cause: copy cause }
 
@@ -135,7 +135,7 @@ pub fn Recorder.finish(edit self, accusation: Accusation?, seed: Size) {
 pub fn Recorder.void(edit self) { @add([:void(void_time(Clock.now()))]) }
 
 // Call this last, when a game has gone wrong. It gives the student a record that couldn't be
-// written, and waits for the time of a void, so that their next try counts.
+// written, and waits for the time of a void, so that their next attempt counts.
 pub fn Recorder.salvage(self) {
   if @failure is some(unwritten) {
     request = "Give this to your teacher, to save in place of {unwritten.cause.path}:"

@@ -104,7 +104,7 @@ test "a write that a signal cuts short earns no handout" {
   expect recorder.failure is none and Stderr.bytes.is_empty()
 }
 
-test "a void skips a try that's open by then, and not one that opens after the game" {
+test "a void skips an attempt that's open by then, and not one that opens after the game" {
   var recorder = Recorder.begin(lab(), report_case([]))
   _ = tasks.sleep(Clock.now().round_up(1s) + each(0s, 1us, 500ms, 999_999us) - Clock.now())
   before = Clock.now()

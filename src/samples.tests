@@ -31,7 +31,7 @@ pub fn report_case(asked: [Question], left_out: [Question] = []) -> Case {
     panic("it's fair")
   }
 
-  for question in asked { case.record(seen(question)) }
+  for question in asked { case.spend_turn(seen(question)) }
   case
 }
 

@@ -160,7 +160,7 @@ def tampering_ends_with_void():
     expect_void(game.after_heading(), tampered)
 
 
-def voiding_a_try_does_not_promote_one_that_was_open_beside_it():
+def voiding_an_attempt_does_not_promote_one_that_was_open_beside_it():
     first = Recorded().begin()
     second = Recorded(lab=first.lab).begin()
     second.say("locks")
@@ -176,8 +176,8 @@ def voiding_a_try_does_not_promote_one_that_was_open_beside_it():
     assert marks(first.lab) == ["ann,,25,,,,,25,3,1"]
 
 
-def only_a_try_that_opens_after_the_void_counts(tenths):
-    """The first try ends as soon as it can, wherever in a second the other one opened."""
+def only_an_attempt_that_opens_after_the_void_counts(tenths):
+    """The first attempt ends as soon as it can, wherever in a second the other one opened."""
     first = Recorded().begin()
     time.sleep((tenths / 10 - time.time()) % 1)
     second = Recorded(lab=first.lab).begin()
@@ -330,7 +330,7 @@ with multiprocessing.get_context("fork").Pool(8) as pool:
         games_start_together_under_one_name,
         giving_up_ends_with_the_seed,
         tampering_ends_with_void,
-        voiding_a_try_does_not_promote_one_that_was_open_beside_it,
+        voiding_an_attempt_does_not_promote_one_that_was_open_beside_it,
         a_closed_pipe_or_a_kill_adds_no_ending,
         a_case_that_never_opens_leaves_no_file,
         a_record_that_cannot_be_begun_stops_the_game,
@@ -338,7 +338,7 @@ with multiprocessing.get_context("fork").Pool(8) as pool:
         a_signal_adds_no_ending,
         a_closed_terminal_adds_no_ending,
     ]
-    checks += [partial(only_a_try_that_opens_after_the_void_counts, at) for at in [0, 3, 6]]
+    checks += [partial(only_an_attempt_that_opens_after_the_void_counts, at) for at in [0, 3, 6]]
     checks += [
         partial(any_failed_write_is_handed_over, asked, step, room, ending, points)
         for asked in [[], ["locks"]]
