@@ -87,13 +87,19 @@ spec fn Attempt.is_no_later_than(self, other: Attempt) -> Bool {
     or (@record.opened == other.record.opened and @file_name <= other.file_name)
 }
 
-// The other attempt at this complaint opened before this one became void, which was by `void_by`.
-spec fn Attempt.overlaps(self, other: Attempt, void_by: Moment?) -> Bool {
+// This attempt is void, and the other, at the same complaint, opened between this one's opening and
+// its void. That's the only reason to skip an attempt.
+//
+// `counted_opened` is when the attempt that counts opened, or none if none counts. A void that's
+// dated after that is no reason: if it had skipped anything, it would have skipped that one too.
+// Say that Ann opens attempts at 9:30, 9:31 and 9:40, and the third counts. The first can then
+// explain skipping the second if it was void at 9:35, but not if it was void at 9:45.
+spec fn Attempt.overlaps(self, other: Attempt, counted_opened: Moment?) -> Bool {
   @record.fault == other.record.fault
     and @is_no_later_than(other)
     and @record.ending is :void(some(voided))
     and other.record.opened < voided
-    and if void_by is some(limit) { voided <= limit }
+    and if counted_opened is some(limit) { voided <= limit }
 }
 
 // The one of a student's attempts that counts for this complaint.
@@ -102,8 +108,7 @@ fn counted(attempts: [Attempt], fault: Fault) -> Attempt? {
     attempts.has(first) and first.record.fault == fault and first.record.ending is not :void(_)
   }
 
-  // A replay never takes the place of an earlier attempt, unless that was void or opened in a void
-  // one.
+  // An attempt that isn't void is passed over only if a void one overlaps it.
   claim every other in attempts {
     if other.record.fault == fault and other.record.ending is not :void(_) {
       (result is some(first) and first.is_no_later_than(other))
@@ -111,7 +116,8 @@ fn counted(attempts: [Attempt], fault: Fault) -> Attempt? {
     }
   }
 
-  // An attempt that opened while an earlier one could still count never counts in its place.
+  // An attempt that opened while an earlier one could still count never counts in its place. So
+  // each earlier void was over by the time that it opened, or was itself overlapped.
   claim every other in attempts {
     if result is some(first)
         and other.record.fault == fault

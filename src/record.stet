@@ -136,32 +136,57 @@ fn parse_lines(contents: [u8]) -> List<Line> {
   lines
 }
 
+// The order of a record's lines. It may stop anywhere after `turns`, as a game that's cut off does.
+table can_follow(previous: Line, next: Line) -> Bool {
+  :student(_)                          | :opened(_)   => true
+  :opened(_)                           | :case(_)     => true
+  :case(_)                             | :turns(_)    => true
+  :turns(_)                            | :chosen_seed => true
+  :turns(_) or :chosen_seed or :ask(_) | :ask(_) or :accuse(_) or :quit or :void(_) => true
+  :accuse(_) or :quit                  | :seed(_)     => true
+  _                                    | _            => false
+}
+
+fn check_order(lines: [Line]) {
+  for at in 1..lines.size {
+    if not can_follow(lines[at - 1], lines[at]) { fail Flaw.bad_line(at + 1) }
+  }
+}
+
+fn ending_of(lines: [Line]) -> Ending {
+  match lines {
+    [.., :accuse(made), :seed(seed)] => :accused(made, seed)
+    [.., :quit, :seed(_)] => :quit
+    [.., :void(moment)] => :void(moment)
+    else => :unfinished
+  }
+}
+
+// Fails unless the game could have been played. That goes for an accusation with no seed too.
+fn check_possible(lines: [Line], fault: Fault, allowance: Size, observations: Size) {
+  claim if succeeds {
+    fault.telltales().size <= allowance and observations <= allowance
+  }
+
+  claim if succeeds and ending_of(lines) is :accused(made, _) {
+    every position in made.cited { position < observations }
+  }
+
+  if fault.telltales().size > allowance { fail Flaw.too_few_turns }
+  if observations > allowance { fail Flaw.overspent }
+  if lines.any(line => line is :accuse(made) and made.cited.any(at => at >= observations)) {
+    fail Flaw.not_observed
+  }
+}
+
 pub fn parse(contents: [u8]) -> Record {
   lines = parse_lines(contents)
   [:student(student), :opened(opened), :case(fault), :turns(allowance), ..] =
     lines else fail Flaw.no_heading
+  check_order(lines)
 
-  has_chosen_seed = lines.get(4) is some(:chosen_seed)
-  var asked = List<Question>(), at = if has_chosen_seed { 5 } else { 4 }
-  while lines.get(at) is some(:ask(question)) {
-    asked.push(question)
-    at += 1
-  }
-
-  (ending, ending_size) = match lines[at..] {
-    [:accuse(made), :seed(seed), ..] => (Ending.accused(made, seed), 2)
-    [:quit, :seed(_), ..] => (Ending.quit, 2)
-    [:void(moment), ..] => (Ending.void(moment), 1)
-    [:accuse(_) | :quit, ..] => (Ending.unfinished, 1)
-    else => (Ending.unfinished, 0)
-  }
-
-  if lines.size > at + ending_size { fail Flaw.bad_line(at + ending_size + 1) }
-  if fault.telltales().size > allowance { fail Flaw.too_few_turns }
-  if asked.size > allowance { fail Flaw.overspent }
-  if lines.get(at) is some(:accuse(made)) and made.cited.any(position => position >= asked.size) {
-    fail Flaw.not_observed
-  }
-
-  Record { student, opened, fault, allowance, has_chosen_seed, asked, ending }
+  has_chosen_seed = lines.has(:chosen_seed)
+  asked = lines.filter_map(line => if line is :ask(question) { some(question) } else { none })
+  check_possible(lines, fault, allowance, asked.size)
+  Record { student, opened, fault, allowance, has_chosen_seed, asked, ending: ending_of(lines) }
 }
