@@ -12,6 +12,7 @@ import ./game { Disturbed, NotVerified }
 import ./grading
 import ./helper
 import ./marks
+import ./messages
 import ./mystery { Fault, Question }
 import ./pages
 import ./procfs { Unreadable }
@@ -293,29 +294,29 @@ fn play_and_report(options: Options, destination: Destination?) -> u8 {
   // It's kept out here so that a later failure can't hide a write that failed.
   var recorder = Recorder.off()
   play(options, destination, edit recorder) catch e {
-    if recorder.failure is some(unwritten) { Log.line("detective: {unwritten}") }
+    if recorder.failure is some(unwritten) { messages.warn("{unwritten}") }
 
     exit_code: u8 = match e {
       // After a signal, a failure only says that some wait was cut short.
       _ if tasks.is_canceled() => 1
       NotRecorded(_) if recorder.failure is not none => 1
       Unfair(:too_few_turns(needed)) if options.case is none =>
-        io.report(2, "detective: every case needs at least {needed} turns")
+        messages.report(2, "every case needs at least {needed} turns")
       Unfair(:too_few_turns(needed)) =>
-        io.report(2, "detective: this case needs at least {needed} turns")
-      Unfair(:too_few_questions) => io.report(2, "detective: {options.lack_of_questions()}")
+        messages.report(2, "this case needs at least {needed} turns")
+      Unfair(:too_few_questions) => messages.report(2, "{options.lack_of_questions()}")
       Unfair(:inconclusive) | NotVerified(_) =>
-        io.report(1, "detective: no case was opened, as its evidence didn't show up in /proc")
-      Disturbed(disturbed) => io.report(
+        messages.report(1, "no case was opened, as its evidence didn't show up in /proc")
+      Disturbed(disturbed) => messages.report(
         1,
-        "detective: the evidence on {disturbed.question.name} has changed, so the case is void",
+        "the evidence on {disturbed.question.name} has changed, so the case is void",
       )
-      Died(died) => io.report(1, "detective: the {died.name} has died, so the case is void")
-      Unreadable(unreadable) => io.report(
+      Died(died) => messages.report(1, "the {died.name} has died, so the case is void")
+      Unreadable(unreadable) => messages.report(
         1,
-        "detective: can't understand /proc/{unreadable.pid}/{unreadable.file}. Linux 5.14 or later is needed",
+        "can't understand /proc/{unreadable.pid}/{unreadable.file}. Linux 5.14 or later is needed",
       )
-      else => io.report(1, "detective: {e}")
+      else => messages.report(1, "{e}")
     }
 
     recorder.salvage()
@@ -331,13 +332,13 @@ pub fn main() -> u8 {
     return 0
   }
 
-  arguments = cli.read<Arguments>("detective") catch e { return cli.report(e) }
+  arguments = cli.read<Arguments>(messages.program) catch e { return cli.report(e) }
   if arguments.marks is some(folder) { return marks.print(folder.path()) }
 
   destination = arguments.destination()
   if destination is some(place) {
     place.check() catch e {
-      return io.report(2, "detective: --record needs a folder that can be written: {e}")
+      return messages.report(2, "--record needs a folder that can be written: {e}")
     }
   }
 

@@ -5,6 +5,7 @@ import tasks
 import ./casefile { Case }
 import ./casting
 import ./grading { Accusation }
+import ./messages
 import ./mystery { Fault, Observation, Suspect }
 import ./record as record_form { Flaw, Record, Student }
 
@@ -213,7 +214,7 @@ pub fn print(path: Path) -> u8 {
     listed = opened.list_names()
     (opened, listed)
   } catch e {
-    return io.report(2, "detective: --marks needs a folder that can be listed: {e}")
+    return messages.report(2, "--marks needs a folder that can be listed: {e}")
   }
 
   var attempts = List<Attempt>(), exit_code: u8 = 0
@@ -221,8 +222,8 @@ pub fn print(path: Path) -> u8 {
     if not name.ends_with(record_form.extension) { continue }
     parsed = read_record(folder, name) catch e {
       exit_code = match e {
-        Flaw(flaw) => io.report(1, "detective: left out {folder.name_of(name)}: {flaw}")
-        io.Error(cause) => io.report(1, "detective: left out {cause}")
+        Flaw(flaw) => messages.report(1, "left out {folder.name_of(name)}: {flaw}")
+        io.Error(cause) => messages.report(1, "left out {cause}")
       }
 
       continue
@@ -232,7 +233,7 @@ pub fn print(path: Path) -> u8 {
   }
 
   marked = sheet(attempts)
-  for remark in marked.remarks { Log.line("detective: {system.unquoted_line(remark)}") }
-  io.write_stdout(marked.text) catch e { return io.report(1, "detective: {e}") }
+  for remark in marked.remarks { messages.warn("{system.unquoted_line(remark)}") }
+  io.write_stdout(marked.text) catch e { return messages.report(1, "{e}") }
   exit_code
 }

@@ -3,6 +3,7 @@ import io
 import tasks
 import ./casefile { Case }
 import ./grading { Accusation }
+import ./messages
 import ./record { Line, Student }
 
 // Whose attempt it is, and where its record goes.
@@ -76,7 +77,7 @@ pub fn Recorder.begin(
     recorder.add(heading)
     io.sync_parent(path) catch cause { fail NotRecorded { cause } }
   } catch e {
-    as_cleanup(() => io.remove(path)) catch stuck { Log.line("detective: can't remove {stuck}") }
+    as_cleanup(() => io.remove(path)) catch stuck { messages.warn("can't remove {stuck}") }
     fail e
   }
 
