@@ -57,7 +57,7 @@ fn printed() -> Text { Stdout.out.utf8_lossy() }
 // Plays the sample case with this input, and returns the case as it was left.
 fn play(typed: [u8], left_out: [Question] = []) -> Case {
   Stdin.input = copy typed
-  var case = report_case([], left_out), recorder = Recorder.off()
+  var case = report_case([], left_out), recorder = Recorder.new(none)
   _ = investigate(edit case, "The briefing", edit recorder, () => survey_showing(report_evidence()))
   case
 }
@@ -108,7 +108,7 @@ test "each prompt counts the turns left, however questions and free lines are mi
 
 test "an accusation is taken only once it cites what was observed" {
   Stdin.input = copy "pipes\naccuse courier 1 2\ncpu\naccuse courier 1 2\nwrites\n".bytes
-  var case = report_case([]), recorder = Recorder.off()
+  var case = report_case([]), recorder = Recorder.new(none)
   accusation = investigate(edit case, "", edit recorder, () => survey_showing(report_evidence()))
   expect accusation == Accusation { accused: :courier, cited: [0, 1] }
   expect case.notebook.size == 2
@@ -118,7 +118,7 @@ test "an accusation is taken only once it cites what was observed" {
 test "after the last answer nothing looks at the helpers, so tampering can't void the case" {
   Stdin.input = copy "pipes\nnotes\ncase\naccuse courier 1 2 3\n".bytes
   var case = report_case([:pipes, :cpu, :writes, :state, :locks]), watches = 0
-  var recorder = Recorder.off()
+  var recorder = Recorder.new(none)
   accusation = investigate(edit case, "", edit recorder, () => {
     watches += 1
     tampered_survey()
@@ -166,7 +166,9 @@ with Fs, Disk, FileInfo, FileControl = FakeDisk.new()
 
 fn begin_record(case: Case) -> Recorder {
   io.make_folders("lab")
-  Recorder.begin(Destination { student: "ann", folder: "lab" }, case)
+  var recorder = Recorder.new(Destination { student: "ann", folder: "lab" })
+  recorder.begin(case, has_chosen_seed: false)
+  recorder
 }
 
 // Returns what follows the record's first four lines.

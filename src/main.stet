@@ -58,8 +58,8 @@ fn play_and_report(options: Options, destination: Destination?) -> u8 {
   }
 
   // It's kept out here so that a later failure can't hide a write that failed.
-  var recorder = Recorder.off()
-  session.play(options, destination, edit recorder) catch e {
+  var recorder = Recorder.new(destination)
+  session.play(options, edit recorder) catch e {
     if recorder.failure is some(unwritten) { messages.warn("{unwritten}") }
 
     exit_code: u8 = match e {

@@ -35,13 +35,15 @@ pub NotRecorded is Shown {
 }
 
 pub type Recorder {
-  file: io.File?,  // None in a game that isn't recorded.
+  pub readonly destination: Destination?,  // None in a game that isn't recorded.
+  file: io.File? = none,                   // It's made when the case opens.
   // What the file should hold. After a write has failed, that's more than it does.
   lines: List<Line> = [],
   pub readonly failure: NotRecorded? = none,
 }
+  claim @file is none or @destination is not none
 
-pub fn Recorder.off() -> Recorder { Recorder { file: none } }
+pub fn Recorder.new(take destination: Destination?) -> Recorder { Recorder { destination } }
 
 pub spec fn Recorder.is_on(self) -> Bool { @file is not none }
 
@@ -53,18 +55,14 @@ pub spec fn Recorder.recalls_failure(self) -> Bool {
 }
 
 // Puts a case that has just opened on record. If that fails, it leaves no file.
-pub fn Recorder.begin(
-  destination: Destination?,
-  case: Case,
-  has_chosen_seed: Bool = false,
-) -> Recorder {
-  place = destination else return Recorder.off()
+pub fn Recorder.begin(edit self, case: Case, has_chosen_seed: Bool) {
+  place = @destination else return
   opened = Clock.now()
   (path, file) = place.create_file(opened, record.extension) catch cause {
     fail NotRecorded { cause }
   }
 
-  var recorder = Recorder { file }
+  @file = file
   var heading: List<Line> = [
     :student(place.student),
     :opened(opened),
@@ -74,14 +72,14 @@ pub fn Recorder.begin(
   if has_chosen_seed { heading.push(:chosen_seed) }
 
   {
-    recorder.add(heading)
+    @add(heading)
     io.sync_parent(path) catch cause { fail NotRecorded { cause } }
   } catch e {
     as_cleanup(() => io.remove(path)) catch stuck { messages.warn("can't remove {stuck}") }
+    @file = none
+    @failure = none  // No complaint was shown, so there is nothing to hand over.
     fail e
   }
-
-  recorder
 }
 
 // The end of the year 9999, after which a record can't spell a time.

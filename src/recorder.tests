@@ -10,13 +10,19 @@ fn lab() -> Destination {
   Destination { student: "ann", folder: "lab" }
 }
 
+fn begin_record(take place: Destination, case: Case) -> Recorder {
+  var recorder = Recorder.new(place)
+  recorder.begin(case, has_chosen_seed: false)
+  recorder
+}
+
 fn records() -> List<record.Record> {
   io.list_names("lab").map(name => record.parse(io.read("lab/{name}")))
 }
 
 test "a record grows with the case, and each step survives a power cut" {
   steps = each(0..=2)
-  var recorder = Recorder.begin(lab(), report_case([]))
+  var recorder = begin_record(lab(), report_case([]))
   var expected = "student ann\n{Line.opened(Clock.now()).spelling()}\ncase report\nturns 5\n"
   if steps >= 1 {
     recorder.add([:ask(:cpu)])
@@ -36,7 +42,7 @@ test "games that open at the same instant get a file each, named in the order th
   place = lab()
   for spare in 0..12 {
     case = Case.open(:report, :courier, samples.report_evidence(), 3 + spare)
-    _ = Recorder.begin(place, case)
+    _ = begin_record(place, case)
   }
 
   expect records().map(each => Int(each.allowance)) == List.filled_by(12, at => 3 + at)
@@ -45,7 +51,7 @@ test "games that open at the same instant get a file each, named in the order th
 test "games that are recorded side by side keep to their own files" {
   place = lab()
   _ = tasks.map_index(5, asked => {
-    var recorder = Recorder.begin(place, report_case([]))
+    var recorder = begin_record(place, report_case([]))
     for _ in 0..asked { recorder.add([:ask(:cpu)]) }
     asked
   })
@@ -56,7 +62,7 @@ test "games that are recorded side by side keep to their own files" {
 test "a record that can't be begun leaves no file" {
   place = lab()
   Fs.free_bytes = each(0, 20)
-  expect Recorder.begin(place, report_case([])) fails NotRecorded { .. }
+  expect begin_record(place, report_case([])) fails NotRecorded { .. }
   expect io.list_names("lab").is_empty()
 }
 
@@ -77,7 +83,7 @@ fn play_until_failure(edit recorder: Recorder, ending: Str) -> Int {
 
 test "wherever the disk gives out, the whole record is in its file or is handed over" {
   ending = each("void", "quit", "accuse courier 2")
-  var recorder = Recorder.begin(lab(), report_case([]))
+  var recorder = begin_record(lab(), report_case([]))
   name = io.list_names("lab")[0]
   heading = io.read_text("lab/{name}")
   if each(true, false) { Fs.free_bytes = each(0..45) } else { Fs.syncs_before_failure = each(0..4) }
@@ -97,7 +103,7 @@ test "wherever the disk gives out, the whole record is in its file or is handed 
 }
 
 test "a write that a signal cuts short earns no handout" {
-  var recorder = Recorder.begin(lab(), report_case([]))
+  var recorder = begin_record(lab(), report_case([]))
   Disk.sync_yielding.answer_next(:canceled)
   expect recorder.add([:ask(:cpu)]) fails NotRecorded { .. }
   recorder.salvage()
@@ -105,7 +111,7 @@ test "a write that a signal cuts short earns no handout" {
 }
 
 test "a void skips an attempt that's open by then, and not one that opens after the game" {
-  var recorder = Recorder.begin(lab(), report_case([]))
+  var recorder = begin_record(lab(), report_case([]))
   _ = tasks.sleep(Clock.now().round_up(1s) + each(0s, 1us, 500ms, 999_999us) - Clock.now())
   before = Clock.now()
   recorder.void()

@@ -11,7 +11,7 @@ import ./helper
 import ./mystery { Fault, Question }
 import ./pages
 import ./record
-import ./recorder { Destination, Recorder }
+import ./recorder { Recorder }
 
 // The game that was dealt.
 data Deal {
@@ -25,7 +25,7 @@ data Deal {
 // Short enough to write on a blackboard.
 const fresh_seeds = 1_000_000
 
-fn run_case(deal: Deal, destination: Destination?, edit recorder: Recorder) {
+fn run_case(deal: Deal, edit recorder: Recorder) {
   claim if fails Unfair(:too_few_turns(_)) { deal.fault.telltales().size > deal.allowance }
   claim if fails Unfair(:too_few_questions) { deal.fault.needs_any(deal.left_out) }
 
@@ -42,7 +42,7 @@ fn run_case(deal: Deal, destination: Destination?, edit recorder: Recorder) {
 
   // The attempt is on record before its complaint is even laid out.
   claim before pages.briefing(case, _) {
-    if destination is some(place) {
+    if (old recorder).destination is some(place) {
       any Recorder.add(used, lines) returned _ {
         used.is_on()
           and record.is_heading(
@@ -52,7 +52,7 @@ fn run_case(deal: Deal, destination: Destination?, edit recorder: Recorder) {
     }
   }
 
-  claim before Recorder.add(used, _) { used.is_on() == (destination is not none) }
+  claim before Recorder.add(used, _) { used.is_on() == ((old recorder).destination is not none) }
 
   // A seed or a suspect is recorded only after the case, as the ending that the student gave it.
   claim before Recorder.add(_, lines) {
@@ -83,7 +83,7 @@ fn run_case(deal: Deal, destination: Destination?, edit recorder: Recorder) {
   family.with_helpers(cast, helpers => {
     (opened, seen) = game.open_case(cast, deal.allowance, deal.left_out, () => helpers.watch())
     var case = copy opened
-    recorder = Recorder.begin(destination, opened, deal.has_chosen_seed)
+    recorder.begin(opened, deal.has_chosen_seed)
     accusation = game.investigate(
       edit case,
       pages.briefing(opened, seen),
@@ -102,7 +102,7 @@ fn run_case(deal: Deal, destination: Destination?, edit recorder: Recorder) {
   io.write_stdout("\nAll the helpers have been stopped.\n")
 }
 
-pub fn play(options: Options, destination: Destination?, edit recorder: Recorder) {
+pub fn play(options: Options, edit recorder: Recorder) {
   // A student is short of turns only if no case that they could be given fits, and is told at once.
   claim (fails Unfair(:too_few_turns(_))) == every fault: Fault { not options.admit(fault) }
   claim if fails Unfair(:too_few_turns(_)) {
@@ -131,7 +131,7 @@ pub fn play(options: Options, destination: Destination?, edit recorder: Recorder
 
   // Before the complaint is out, a record says whether its seed was chosen.
   claim before pages.briefing(_, _) {
-    if destination is not none {
+    if (old recorder).destination is not none {
       any Recorder.add(_, lines) returned _ {
         lines.has(:chosen_seed) == (options.seed is not none)
       }
@@ -148,6 +148,6 @@ pub fn play(options: Options, destination: Destination?, edit recorder: Recorder
     left_out: options.left_out(),
   }
 
-  run_case(deal, destination, edit recorder)
+  run_case(deal, edit recorder)
   io.write_stdout("To play this case again, use {options.replay(fault, seed)}\n")
 }
