@@ -27,7 +27,8 @@ os.environ["TZ"] = "EST5"
 PAYROLL = ["--case", "payroll", "--seed", 4]
 DIED = "detective: the digest has died, so the case is void\n"
 
-# A development build's runtime says this of a failed write, before the game can. Others don't.
+# A development build's runtime says this of a failed write, and others don't. It's usually before
+# the game's own words, but on a busy machine it can come after them.
 RUNTIME_NOTE = "Disk.write_at failed: too_large (said once an hour)\n"
 
 
@@ -52,7 +53,7 @@ class Recorded(Game):
 
     def read_errors(self):
         errors = super().read_errors()
-        return errors.removeprefix(RUNTIME_NOTE) if "can't write the record" in errors else errors
+        return errors.replace(RUNTIME_NOTE, "", 1) if "can't write the record" in errors else errors
 
     def expect_handout(self, exit_code, errors):
         """Returns the record that follows these errors. The file itself has to earn 0."""
