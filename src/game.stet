@@ -116,13 +116,14 @@ fn ask<E>(edit case: Case, question: Question, watch: fn() -> Survey fails E) ->
   fail Disturbed { question }
 }
 
-// Asks a question, and records what came of it before the student can see that.
+// Asks a question, and records what came of it before the student can see that. Returns none
+// in place of an answer that couldn't be recorded.
 fn ask_on_record<E>(
   edit case: Case,
   question: Question,
   edit recorder: Recorder,
   watch: fn() -> Survey fails E,
-) -> Text {
+) -> Text? {
   claim case.continues(old case)
   claim case.notebook.size == (old case).notebook.size + answers.page.calls.size
 
@@ -138,30 +139,33 @@ fn ask_on_record<E>(
   page = ask(edit case, question, watch) catch e {
     // A helper that's dying can spoil a look in many ways, and they all void the case. A signal
     // mustn't, or Ctrl-C would buy another first attempt.
-    if e is not Mistake(_) and not tasks.is_canceled() {
-      recorder.void() catch _ {}  // The recorder keeps that failure, to be reported with this one.
-    }
+    if e is not Mistake(_) and not tasks.is_canceled() { recorder.void() }
 
     fail e
   }
 
-  recorder.add([:ask(question)])
-  page
+  if recorder.ask(question) { page } else { none }
 }
 
 fn show(page: Str) { io.write_stdout("{page}\n") }
 
-// Takes commands until the student accuses someone. Returns none if they quit, or the input ends.
+pub type Outcome =
+  | ended(Accusation?)  // There's no accusation if the student quit, or the input ended.
+  | unrecorded          // A question couldn't be put on record, so the case can't go on.
+
+// Takes commands until the case is over.
 pub fn investigate<E>(
   edit case: Case,
   briefing: Str,
   edit recorder: Recorder,
   watch: fn() -> Survey fails E,
-) -> Accusation? {
-  claim if succeeds and result is some(accusation) { accusation.cites_only_what_was_seen(case) }
+) -> Outcome {
+  claim if succeeds and result is :ended(some(accusation)) {
+    accusation.cites_only_what_was_seen(case)
+  }
 
   // The accusation is the one that was just typed, with the same name and the same citations.
-  claim if succeeds and result is some(accusation) {
+  claim if succeeds and result is :ended(some(accusation)) {
     last commands.parse returned typed and typed == :accuse(accusation)
   }
 
@@ -187,8 +191,8 @@ pub fn investigate<E>(
   }
 
   // A write that fails stops the game, and is kept for the student to be told of.
-  claim if succeeds { Recorder.add never failed }
-  claim recorder.recalls_failure()
+  claim if succeeds { (result is :ended(_)) == (Recorder.add never failed) }
+  claim every Recorder.add failed unwritten { recorder.has_kept(unwritten) }
 
   var notes = List<Text>()
   show(briefing)
@@ -199,22 +203,23 @@ pub fn investigate<E>(
     io.write_stdout(pages.prompt(case))
     line = io.read_stdin_line(system.no_limit)
     show("")
+    entered = line else return :ended(none)
 
     {
-      match commands.parse((try line).utf8_lossy()) {
+      match commands.parse(entered.utf8_lossy()) {
         :ask(question) => {
-          page = ask_on_record(edit case, question, edit recorder, watch)
+          page = ask_on_record(edit case, question, edit recorder, watch) else return :unrecorded
           show(page)
           notes.push(page)
         }
         :accuse(accusation) => {
-          if accusation.cites_only_what_was_seen(case) { return accusation }
+          if accusation.cites_only_what_was_seen(case) { return :ended(accusation) }
           fail Mistake.not_observed
         }
         :notes => show(pages.notes(notes))
         :briefing => show(briefing)
         :help => show(pages.help(case))
-        :quit => return none
+        :quit => return :ended(none)
         :blank => {}
       }
     } catch Mistake(mistake) {

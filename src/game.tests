@@ -1,7 +1,7 @@
 import system { FakeDisk, FakeStdin, FakeStdout }
 import ./mystery { Fault, Suspect }
 import ./record
-import ./recorder { Destination, NotRecorded }
+import ./recorder { Destination }
 import ./samples { report_case, report_evidence, seen, shown_by, survey_showing }
 
 test "a case opens on the first watch that shows what was planted" (fault: Fault, seed: Int) {
@@ -109,8 +109,8 @@ test "each prompt counts the turns left, however questions and free lines are mi
 test "an accusation is taken only once it cites what was observed" {
   Stdin.input = copy "pipes\naccuse courier 1 2\ncpu\naccuse courier 1 2\nwrites\n".bytes
   var case = report_case([]), recorder = Recorder.new(none)
-  accusation = investigate(edit case, "", edit recorder, () => survey_showing(report_evidence()))
-  expect accusation == Accusation { accused: :courier, cited: [0, 1] }
+  outcome = investigate(edit case, "", edit recorder, () => survey_showing(report_evidence()))
+  expect outcome == :ended(Accusation { accused: :courier, cited: [0, 1] })
   expect case.notebook.size == 2
   expect printed().count(Mistake.not_observed.advice) == 1
 }
@@ -119,13 +119,13 @@ test "after the last answer nothing looks at the helpers, so tampering can't voi
   Stdin.input = copy "pipes\nnotes\ncase\naccuse courier 1 2 3\n".bytes
   var case = report_case([:pipes, :cpu, :writes, :state, :locks]), watches = 0
   var recorder = Recorder.new(none)
-  accusation = investigate(edit case, "", edit recorder, () => {
+  outcome = investigate(edit case, "", edit recorder, () => {
     watches += 1
     tampered_survey()
   })
 
   expect watches == 0
-  expect accusation is some(made) and grading.grade(case, made).points == 100
+  expect outcome is :ended(some(made)) and grading.grade(case, made).points == 100
 }
 
 const not_in_lab = "That question isn't part of this lab. Type help to list the ones that are.\n"
@@ -211,7 +211,7 @@ test "a left-out question makes no watch, and adds nothing to the record" {
   Stdin.input = copy "locks\n".bytes
   var case = report_case([], left_out: [:locks])
   var recorder = begin_record(case)
-  expect investigate(edit case, "", edit recorder, failing_watch) is none
+  expect investigate(edit case, "", edit recorder, failing_watch) == :ended(none)
   expect recorded() == ""
 }
 
@@ -220,11 +220,7 @@ test "an answer that can't be recorded isn't shown, and doesn't make the record 
   var case = report_case([])
   var recorder = begin_record(case)
   Fs.free_bytes = 0
-  expect investigate(
-    edit case,
-    "",
-    edit recorder,
-    () => survey_showing(report_evidence()),
-  ) fails NotRecorded { .. }
+  outcome = investigate(edit case, "", edit recorder, () => survey_showing(report_evidence()))
+  expect outcome == :unrecorded and recorder.handout() is not none
   expect recorded() == "" and not printed().contains("Observation")
 }

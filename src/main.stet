@@ -2,18 +2,16 @@ import cli
 import exec
 import io
 import sockets
-import tasks
-import ./casefile { Unfair }
 import ./command_line { Arguments, Options }
-import ./family { Died }
-import ./game { Disturbed, NotVerified }
+import ./failures
+import ./family
+import ./game
 import ./grading
 import ./helper
 import ./marks
 import ./messages
 import ./pages
-import ./procfs { Unreadable }
-import ./recorder { Destination, NotRecorded, Recorder }
+import ./recorder { Destination, Recorder }
 import ./session
 import ./survey
 
@@ -29,8 +27,7 @@ claim before game.investigate(case, _, _, _) {
     and case.evidence == cast.evidence()
 }
 
-// So the claims in session.stet cover every case that's played, and every grade that a student is
-// shown.
+// So the claims in session.stet cover every case that's played, and every grade that's shown.
 claim never uses game.investigate except [session.run_case]
 claim never uses grading.grade except [session.run_case, marks.points]
 
@@ -57,36 +54,17 @@ fn play_and_report(options: Options, destination: Destination?) -> u8 {
     }
   }
 
-  // It's kept out here so that a later failure can't hide a write that failed.
   var recorder = Recorder.new(destination)
-  session.play(options, edit recorder) catch e {
-    if recorder.failure is some(unwritten) { messages.warn("{unwritten}") }
+  failure = failures.catch_from(options, () => session.play(options, edit recorder))
 
-    exit_code: u8 = match e {
-      // After a signal, a failure only says that some wait was cut short.
-      _ if tasks.is_canceled() => 1
-      NotRecorded(_) if recorder.failure is not none => 1
-      Unfair(:too_few_turns(needed)) => messages.report(2, options.lack_of_turns(needed))
-      Unfair(:too_few_questions) => messages.report(2, options.lack_of_questions())
-      Unfair(:inconclusive) | NotVerified(_) =>
-        messages.report(1, "no case was opened, as its evidence didn't show up in /proc")
-      Disturbed(disturbed) => messages.report(
-        1,
-        "the evidence on {disturbed.question.name} has changed, so the case is void",
-      )
-      Died(died) => messages.report(1, "the {died.name} has died, so the case is void")
-      Unreadable(unreadable) => messages.report(
-        1,
-        "can't understand /proc/{unreadable.pid}/{unreadable.file}. Linux 5.14 or later is needed",
-      )
-      else => messages.report(1, "{e}")
-    }
+  // A failed write is named first, and its handout comes last, where it's easy to copy.
+  handout = recorder.handout()
+  if handout is some(owed) { messages.warn("{owed.why}") }
+  if failure?.message is some(message) { messages.warn(message) }
+  if handout is some(owed) { io.print_error(owed.text) }
 
-    recorder.salvage()
-    return exit_code
-  }
-
-  0
+  recorder.wait_out_void()
+  failure?.exit_code else if recorder.has_failed() { 1 } else { 0 }
 }
 
 pub fn main() -> u8 {

@@ -1,9 +1,13 @@
 // Writes an attempt's record as the case is played.
+//
+// Only `begin` can fail. A later write that goes wrong is kept in the recorder, and isn't thrown,
+// since the game still has things to do, and a failure in any of those would hide it.
 import io
 import tasks
 import ./casefile { Case }
 import ./grading { Accusation }
 import ./messages
+import ./mystery { Question }
 import ./record { Line, Student }
 
 // Whose attempt it is, and where its record goes.
@@ -37,9 +41,8 @@ pub NotRecorded is Shown {
 pub type Recorder {
   pub readonly destination: Destination?,  // None in a game that isn't recorded.
   file: io.File? = none,                   // It's made when the case opens.
-  // What the file should hold. After a write has failed, that's more than it does.
-  lines: List<Line> = [],
-  pub readonly failure: NotRecorded? = none,
+  lines: List<Line> = [],                  // What the file should hold.
+  failure: NotRecorded? = none,            // The write that went wrong, if one did.
 }
   claim @file is none or @destination is not none
 
@@ -47,12 +50,10 @@ pub fn Recorder.new(take destination: Destination?) -> Recorder { Recorder { des
 
 pub spec fn Recorder.is_on(self) -> Bool { @file is not none }
 
-// If a write has failed, and not because of a signal, this recorder knows.
-pub spec fn Recorder.recalls_failure(self) -> Bool {
-  every Recorder.add failed unwritten {
-    unwritten.cause.reason is :canceled or @failure is not none
-  }
-}
+// A write has gone wrong, so the game has to stop.
+pub fn Recorder.has_failed(self) -> Bool { @failure is not none }
+
+pub spec fn Recorder.has_kept(self, unwritten: NotRecorded) -> Bool { @failure == unwritten }
 
 // Puts a case that has just opened on record. If that fails, it leaves no file.
 pub fn Recorder.begin(edit self, case: Case, has_chosen_seed: Bool) {
@@ -77,7 +78,6 @@ pub fn Recorder.begin(edit self, case: Case, has_chosen_seed: Bool) {
   } catch e {
     as_cleanup(() => io.remove(path)) catch stuck { messages.warn("can't remove {stuck}") }
     @file = none
-    @failure = none  // No complaint was shown, so there is nothing to hand over.
     fail e
   }
 }
@@ -95,8 +95,10 @@ fn void_time(now: Moment) -> Moment {
   now.round_down(1s) + 1s
 }
 
-// The lines are on the disk when this returns. If it fails, the game has to stop.
-pub fn Recorder.add(edit self, lines: [Line]) {
+fn void_line() -> Line { :void(void_time(Clock.now())) }
+
+// The lines are on the disk when this returns.
+fn Recorder.add(edit self, lines: [Line]) {
   claim if succeeds and (old self).is_on() { io.File.sync returned _ }
   claim before io.File.sync(_) { io.File.add returned _ }
   claim before io.File.add(_, data) {
@@ -108,38 +110,54 @@ pub fn Recorder.add(edit self, lines: [Line]) {
     file.add(record.spell(lines))
     file.sync()
   } catch cause {
-    // A signal mustn't void the case, or Ctrl-C would buy another first attempt.
-    if cause.reason is not :canceled {
-      @failure = NotRecorded { cause: copy cause }
-
-      // A question that isn't on record gets no answer.
-      if lines is [:ask(_)] {
-        @lines.push(:void(void_time(Clock.now())))
-      } else {
-        @lines.extend(lines)
-      }
-    }
-
     fail NotRecorded { cause }
   }
 
   @lines.extend(lines)
 }
 
-// There's no accusation if the student gave up.
-pub fn Recorder.finish(edit self, accusation: Accusation?, seed: Size) {
-  @add([if accusation is some(made) { :accuse(made) } else { :quit }, :seed(seed)])
-}
-
-pub fn Recorder.void(edit self) { @add([:void(void_time(Clock.now()))]) }
-
-// Call this last, when a game has gone wrong. It gives the student a record that couldn't be
-// written, and waits for the time of a void, so that their next attempt counts.
-pub fn Recorder.salvage(self) {
-  if @failure is some(unwritten) {
-    request = "Give this to your teacher, to save in place of {unwritten.cause.path}:"
-    io.print_error("{request}\n{record.spell(@lines).trim_end()}")
+// Returns whether the question is on record. If it isn't, it gets no answer, and the case is void.
+pub fn Recorder.ask(edit self, question: Question) -> Bool {
+  @add([:ask(question)]) catch unwritten {
+    @keep_failure(unwritten, [void_line()])
+    return false
   }
 
+  true
+}
+
+// There's no accusation if the student gave up.
+pub fn Recorder.finish(edit self, accusation: Accusation?, seed: Size) {
+  claim every Recorder.add failed unwritten { @has_kept(unwritten) }
+
+  @end_with([if accusation is some(made) { :accuse(made) } else { :quit }, :seed(seed)])
+}
+
+pub fn Recorder.void(edit self) { @end_with([void_line()]) }
+
+fn Recorder.end_with(edit self, ending: [Line]) {
+  @add(ending) catch unwritten { @keep_failure(unwritten, ending) }
+}
+
+fn Recorder.keep_failure(edit self, take unwritten: NotRecorded, ending: [Line]) {
+  @failure = unwritten
+  @lines.extend(ending)
+}
+
+// The whole of a record that couldn't be written, for the student to give to their teacher.
+pub data Handout { why: NotRecorded, text: Text }
+
+pub fn Recorder.handout(self) -> Handout? {
+  why = try @failure
+
+  // A write that a signal cut short gets none, or Ctrl-C would buy another first attempt.
+  if why.cause.reason is :canceled { return none }
+
+  request = "Give this to your teacher, to save in place of {why.cause.path}:"
+  Handout { why, text: "{request}\n{record.spell(@lines).trim_end()}" }
+}
+
+// If the record ends in a void, this waits for its time, so that the student's next attempt counts.
+pub fn Recorder.wait_out_void(self) {
   if @lines.last() is some(:void(some(time))) { _ = tasks.sleep(min(time - Clock.now(), 1s)) }
 }

@@ -1,9 +1,8 @@
 import system { FakeDisk }
 import tasks
-import unix { FakeStderr, Stderr }
 import ./samples { report_case }
 
-with Fs, Disk, FileInfo, FileControl = FakeDisk.new(), Stderr = FakeStderr.new()
+with Fs, Disk, FileInfo, FileControl = FakeDisk.new()
 
 fn lab() -> Destination {
   io.make_folders("lab")
@@ -25,7 +24,7 @@ test "a record grows with the case, and each step survives a power cut" {
   var recorder = begin_record(lab(), report_case([]))
   var expected = "student ann\n{Line.opened(Clock.now()).spelling()}\ncase report\nturns 5\n"
   if steps >= 1 {
-    recorder.add([:ask(:cpu)])
+    expect recorder.ask(:cpu)
     expected.add("ask cpu\n")
   }
 
@@ -52,7 +51,7 @@ test "games that are recorded side by side keep to their own files" {
   place = lab()
   _ = tasks.map_index(5, asked => {
     var recorder = begin_record(place, report_case([]))
-    for _ in 0..asked { recorder.add([:ask(:cpu)]) }
+    for _ in 0..asked { expect recorder.ask(:cpu) }
     asked
   })
 
@@ -69,13 +68,13 @@ test "a record that can't be begun leaves no file" {
 // Asks two questions, and ends the case in one of three ways. Returns how many were answered.
 fn play_until_failure(edit recorder: Recorder, ending: Str) -> Int {
   for answered in 0..2 {
-    recorder.add([:ask(:cpu)]) catch _ { return answered }
+    if not recorder.ask(:cpu) { return answered }
   }
 
   match ending {
-    "void" => recorder.void() catch _ {}
-    "quit" => recorder.finish(none, 7) catch _ {}
-    else => recorder.finish(Accusation { accused: :courier, cited: [1] }, 7) catch _ {}
+    "void" => recorder.void()
+    "quit" => recorder.finish(none, 7)
+    else => recorder.finish(Accusation { accused: :courier, cited: [1] }, 7)
   }
 
   2
@@ -88,26 +87,25 @@ test "wherever the disk gives out, the whole record is in its file or is handed 
   heading = io.read_text("lab/{name}")
   if each(true, false) { Fs.free_bytes = each(0..45) } else { Fs.syncs_before_failure = each(0..4) }
 
-  void_line = record.spell([:void(Clock.now() + 1s)])
+  voided = record.spell([:void(Clock.now() + 1s)])
   answered = play_until_failure(edit recorder, ending)
-  recorder.salvage()
 
-  last_lines = if answered < 2 or ending == "void" { void_line } else { "{ending}\nseed 7\n" }
+  last_lines = if answered < 2 or ending == "void" { voided } else { "{ending}\nseed 7\n" }
   whole = heading + "ask cpu\n".repeat(answered) + last_lines
-  if recorder.failure is none {
-    expect Stderr.bytes.is_empty() and io.read_text("lab/{name}") == whole
+  if recorder.has_failed() {
+    expect recorder.handout() is some(handout)
+      and "{handout.text}\n"
+        == "Give this to your teacher, to save in place of lab/{name}:\n{whole}"
   } else {
-    expect Stderr.bytes.utf8_lossy()
-      == "Give this to your teacher, to save in place of lab/{name}:\n{whole}"
+    expect recorder.handout() is none and io.read_text("lab/{name}") == whole
   }
 }
 
 test "a write that a signal cuts short earns no handout" {
   var recorder = begin_record(lab(), report_case([]))
   Disk.sync_yielding.answer_next(:canceled)
-  expect recorder.add([:ask(:cpu)]) fails NotRecorded { .. }
-  recorder.salvage()
-  expect recorder.failure is none and Stderr.bytes.is_empty()
+  expect not recorder.ask(:cpu)
+  expect recorder.has_failed() and recorder.handout() is none
 }
 
 test "a void skips an attempt that's open by then, and not one that opens after the game" {
@@ -115,7 +113,7 @@ test "a void skips an attempt that's open by then, and not one that opens after 
   _ = tasks.sleep(Clock.now().round_up(1s) + each(0s, 1us, 500ms, 999_999us) - Clock.now())
   before = Clock.now()
   recorder.void()
-  recorder.salvage()
+  recorder.wait_out_void()
   expect records()[0].ending is :void(some(time))
     and before.seconds() < time.seconds() <= Clock.now().seconds()
 }

@@ -1,10 +1,10 @@
 // One game, from dealing its case to the closing line.
 import io
-import ./casefile { Unfair }
+import ./casefile { Case, Unfair }
 import ./casting
 import ./command_line { Options }
 import ./debrief
-import ./family
+import ./family { Family }
 import ./game
 import ./grading
 import ./helper
@@ -25,13 +25,44 @@ data Deal {
 // Short enough to write on a blackboard.
 const fresh_seeds = 1_000_000
 
+// Takes an open case from its briefing to its debrief.
+fn play_out(opened: Case, briefing: Str, seed: Size, edit recorder: Recorder, helpers: Family) {
+  // The student's ending is recorded before the debrief, unless the write fails.
+  claim before io.write_stdout(_) {
+    every game.investigate(_, _, _, _) returned outcome {
+      Recorder.add failed _
+        or (outcome is :ended(ending)
+          and last Recorder.add(_, lines) returned _
+          and record.is_ending(lines, ending, seed))
+    }
+  }
+
+  // A case that's played to its end gets its debrief, whatever else goes wrong.
+  claim after game.investigate(case, _, _, _) returned :ended(ending) {
+    any debrief.page(graded, accusation) returned page {
+      graded == case and accusation == ending and io.write_stdout(page.bytes) called
+    }
+  }
+
+  claim every Recorder.add failed unwritten { recorder.has_kept(unwritten) }
+
+  var case = copy opened
+  :ended(accusation) =
+    game.investigate(edit case, briefing, edit recorder, () => helpers.watch()) else return
+
+  recorder.finish(accusation, seed)
+  io.write_stdout(debrief.page(case, accusation))
+}
+
 fn run_case(deal: Deal, edit recorder: Recorder) {
   claim if fails Unfair(:too_few_turns(_)) { deal.fault.telltales().size > deal.allowance }
   claim if fails Unfair(:too_few_questions) { deal.fault.needs_any(deal.left_out) }
 
   // What's graded is the student's own accusation, on the case as they left it.
   claim before grading.grade(graded, accusation) {
-    any game.investigate(case, _, _, _) returned ending { graded == case and ending == accusation }
+    any game.investigate(case, _, _, _) returned :ended(ending) {
+      graded == case and ending == accusation
+    }
   }
 
   // The seed that's recorded deals the case that's played, so marking can deal it again.
@@ -57,51 +88,30 @@ fn run_case(deal: Deal, edit recorder: Recorder) {
   // A seed or a suspect is recorded only after the case, as the ending that the student gave it.
   claim before Recorder.add(_, lines) {
     if any line in lines { line is :seed(_) | :accuse(_) | :quit } {
-      any game.investigate(_, _, _, _) returned ending {
+      any game.investigate(_, _, _, _) returned :ended(ending) {
         record.is_ending(lines, ending, deal.seed)
       }
     }
   }
 
-  // That ending is written before the debrief, unless the write fails.
-  claim before io.write_stdout(_) {
-    every game.investigate(_, _, _, _) returned ending {
-      Recorder.add failed _
-        or (last Recorder.add(_, lines) returned _ and record.is_ending(lines, ending, deal.seed))
-    }
-  }
+  // So the claims on `play_out` cover every case.
+  claim never uses game.investigate except [play_out]
 
-  // A case that's played to its end gets its debrief, whatever else goes wrong.
-  claim after game.investigate(case, _, _, _) returned ending {
-    any debrief.page(graded, accusation) returned page {
-      graded == case and accusation == ending and io.write_stdout(page.bytes) called
-    }
+  // Once the complaint is out, the recorder keeps a write that fails, whatever else does.
+  claim after pages.briefing returned _ {
+    every Recorder.add failed unwritten { recorder.has_kept(unwritten) }
   }
 
   io.write_stdout("Starting the suspects, and checking the evidence...\n\n")
   cast = casting.deal(deal.fault, deal.seed)
   family.with_helpers(cast, helpers => {
     (opened, seen) = game.open_case(cast, deal.allowance, deal.left_out, () => helpers.watch())
-    var case = copy opened
     recorder.begin(opened, deal.has_chosen_seed)
-    accusation = game.investigate(
-      edit case,
-      pages.briefing(opened, seen),
-      edit recorder,
-      () => helpers.watch(),
-    )
-    page = debrief.page(case, accusation)
-    recorder.finish(accusation, deal.seed) catch e {
-      io.write_stdout(page)
-      fail e
-    }
-
-    io.write_stdout(page)
+    play_out(opened, pages.briefing(opened, seen), deal.seed, edit recorder, helpers)
   })
-
-  io.write_stdout("\nAll the helpers have been stopped.\n")
 }
 
+// A game whose recorder has failed stops early, without failing itself.
 pub fn play(options: Options, edit recorder: Recorder) {
   // A student is short of turns only if no case that they could be given fits, and is told at once.
   claim (fails Unfair(:too_few_turns(_))) == every fault: Fault { not options.admit(fault) }
@@ -149,5 +159,8 @@ pub fn play(options: Options, edit recorder: Recorder) {
   }
 
   run_case(deal, edit recorder)
+  if recorder.has_failed() { return }
+
+  io.write_stdout("\nAll the helpers have been stopped.\n")
   io.write_stdout("To play this case again, use {options.replay(fault, seed)}\n")
 }
