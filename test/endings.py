@@ -1,20 +1,14 @@
 #!/usr/bin/env python3
 """However a case ends, its helpers are gone."""
 import os
-import resource
 import signal
 import sys
 import time
 
 sys.dont_write_bytecode = True
-from student import Game, descendants, eventually, state_of
+from student import CLOSED_OUTPUT, Game, death_of, descendants, eventually, reset_signals, state_of
 
-# The game would inherit these as ignored if this script were run in the background, or by nohup.
-for inherited in [signal.SIGINT, signal.SIGHUP, signal.SIGQUIT]:
-    signal.signal(inherited, signal.SIG_DFL)
-
-# SIGQUIT would otherwise leave a core file.
-resource.setrlimit(resource.RLIMIT_CORE, (0, 0))
+reset_signals()
 
 
 def crowded_game():
@@ -27,16 +21,11 @@ def crowded_game():
     return game
 
 
-def kill(game, name):
-    os.kill(game.pids[name], signal.SIGKILL)
-    assert eventually(lambda: state_of(game.pids[name]) == "Z")
-
-
 def solved_game_with_dead_culprit():
     game = Game("--case", "report", "--seed", 3).begin()
     for question in ["pipes", "cpu", "writes"]:
         assert "Observation" in game.say(question)
-    kill(game, "exporter")
+    game.kill_helper("exporter")
     return game
 
 
@@ -74,7 +63,7 @@ game.expect_end(-signal.SIGINT)
 game = crowded_game()
 game.process.stdout.close()
 game.type("help")
-game.expect_end(1, "detective: \"standard output\": it's closed\n")
+game.expect_end(1, CLOSED_OUTPUT)
 
 # A game that's killed outright can't tidy up, but its helpers still die. Collecting them is then
 # up to init.
@@ -85,9 +74,9 @@ assert eventually(lambda: all(state_of(pid) in (None, "Z") for pid in game.helpe
 
 # A student kills a suspect from another terminal.
 game = crowded_game()
-kill(game, "digest")
+game.kill_helper("digest")
 assert "Observation" not in game.say("state")
-game.expect_end(1, "detective: the digest has died, so the case is void\n")
+game.expect_end(1, death_of("digest"))
 
 # A student kills the culprit after the last answer. Every observation was sound, so it's graded.
 game = solved_game_with_dead_culprit()
@@ -98,7 +87,7 @@ game.expect_end(0)
 # But one more question voids that case, even a question that has no bearing on it.
 game = solved_game_with_dead_culprit()
 assert game.say("locks") == "\n"
-game.expect_end(1, "detective: the exporter has died, so the case is void\n")
+game.expect_end(1, death_of("exporter"))
 
 # A student resumes the suspended ones.
 game = crowded_game()

@@ -3,22 +3,15 @@
 import ctypes
 import gzip
 import os
-import resource
 import signal
 import subprocess
 import sys
 from pathlib import Path
 
 sys.dont_write_bytecode = True
-from student import Game, descendants, eventually, state_of
+from student import CLOSED_OUTPUT, Game, death_of, descendants, eventually, reset_signals, state_of
 
-# The game would inherit these as ignored if this script were run in the background, or by nohup.
-for inherited in [signal.SIGINT, signal.SIGHUP, signal.SIGQUIT]:
-    signal.signal(inherited, signal.SIG_DFL)
-
-# SIGQUIT would otherwise leave a core file.
-resource.setrlimit(resource.RLIMIT_CORE, (0, 0))
-
+reset_signals()
 GAME = '"$PROGRAM" --case payroll --seed 4'
 CLOSING_LINE = b"To play this case again, use --case payroll --seed 4\n"
 
@@ -106,23 +99,21 @@ def closing_the_input(game):
 def closing_the_output(game):
     game.process.stdout.close()
     game.type("help")
-    game.expect_end(1, "detective: \"standard output\": it's closed\n")
+    game.expect_end(1, CLOSED_OUTPUT)
 
 
 def tampering(game):
-    """The helper that dies leaves orphans too, and those are the game's to collect."""
-    digest = game.pids["digest"]
-    assert descendants(digest)
-    os.kill(digest, signal.SIGKILL)
-    assert eventually(lambda: state_of(digest) == "Z")
+    """The helper that dies has descendants, and those are the game's to collect."""
+    assert descendants(game.pids["digest"])
+    game.kill_helper("digest")
     game.type("state")
-    game.expect_end(1, "detective: the digest has died, so the case is void\n")
+    game.expect_end(1, death_of("digest"))
 
 
 a_background_job_finishes()
 a_transcript_is_whole()
 
-# Orphans now come to this script, which so learns how each job ended. It collects no helper.
+# This script now inherits the jobs, and so learns how each one ended. It collects no helper.
 PR_SET_CHILD_SUBREAPER = 36
 assert ctypes.CDLL(None).prctl(*map(ctypes.c_ulong, [PR_SET_CHILD_SUBREAPER, 1, 0, 0, 0])) == 0
 for end_case in [

@@ -1,7 +1,10 @@
 #!/usr/bin/env python3
 """Marking copes with what students could really leave in the folder, and with a large class."""
 import os
-import subprocess
+import sys
+
+sys.dont_write_bytecode = True
+from student import run_marks
 
 HEADING = "student,report,payroll,memory,battery,disk,defunct,total,attempts,voids\n"
 SOLVED = "ask locks\nask state\naccuse archiver 1 2\nseed 4\n"
@@ -11,12 +14,6 @@ def write_record(path, student, rest, turns=4):
     with open(path, "w") as file:
         file.write(f"student {student}\nopened 2027-01-08T09:30:00Z\ncase payroll\n")
         file.write(f"turns {turns}\n{rest}")
-
-
-def marks(folder, **settings):
-    command = [os.environ["PROGRAM"], "--marks", folder]
-    run = subprocess.run(command, capture_output=True, timeout=50, env={**os.environ, **settings})
-    return run.returncode, run.stdout.decode(), run.stderr.decode().splitlines()
 
 
 os.mkdir("odd")
@@ -32,21 +29,23 @@ with open("odd/forged\nline\x1b[2J.case", "wb") as file:
 write_record(b"odd/\x80.case", "ann", SOLVED)
 write_record(b"odd/\xc3\xa9.case", "ann", "")
 
-exit_code, table, errors = marks("odd")
+exit_code, table, errors = run_marks("odd")
+errors = errors.splitlines()
 assert (exit_code, table) == (1, f"{HEADING}ann,,100,,,,,100,2,0\n"), (exit_code, table, errors)
 assert len(errors) == 5 and all(line.isprintable() for line in errors), errors
 for name, line in zip(["dangling", "folder", "forged", "link", "pipe"], errors):
     assert f"odd/{name}" in line, errors
 
 os.mkdir("empty")
-assert marks("empty") == (0, HEADING, [])
+assert run_marks("empty") == (0, HEADING, "")
 
 # A file that's all a hole costs a student nothing. The runtime reports it before the game does.
 os.mkdir("huge")
 write_record("huge/good.case", "ann", SOLVED)
 with open("huge/a.case", "wb") as file:
     file.truncate(256 << 20)
-exit_code, table, errors = marks("huge", STET_MEMORY="64M")
+exit_code, table, errors = run_marks("huge", STET_MEMORY="64M")
+errors = errors.splitlines()
 assert (exit_code, table) == (1, f"{HEADING}ann,,100,,,,,100,1,0\n"), (exit_code, table, errors)
 assert errors[-1] == "detective: left out \"huge/a.case\": it's too large", errors
 
@@ -60,7 +59,8 @@ citations = " ".join(str(number + 1) for number in range(200_000))
 long_game = "ask cpu\n" * 199_998 + SOLVED.replace("1 2", citations)
 write_record("large/long.case", "zed", long_game, turns=2**56)
 
-exit_code, table, errors = marks("large")
+exit_code, table, errors = run_marks("large")
+errors = errors.splitlines()
 rows = "".join(f"{student},,100,,,,,100,2,1\n" for student in students)
 remarks = [f"detective: {student}'s payroll had a chosen seed" for student in students]
 remarks.append(f"detective: zed's payroll had {2**56} turns, not 4")

@@ -7,7 +7,6 @@ import pty
 import re
 import resource
 import signal
-import subprocess
 import sys
 import tempfile
 import termios
@@ -17,15 +16,15 @@ from functools import partial
 from pathlib import Path
 
 sys.dont_write_bytecode = True
-from student import COMPLAINTS, SHOWS, SUSPECTS, Game, descendants, eventually, rows_of, state_of
+from student import (
+    CLOSED_OUTPUT, COMPLAINTS, Game, death_of, descendants, eventually, marks, reset_signals,
+    run_marks,
+)
 
-# The game would inherit these as ignored if this script were run in the background, or by nohup.
-for inherited in [signal.SIGINT, signal.SIGHUP]:
-    signal.signal(inherited, signal.SIG_DFL)
-
+reset_signals()
 os.environ["TZ"] = "EST5"
 PAYROLL = ["--case", "payroll", "--seed", 4]
-DIED = "detective: the digest has died, so the case is void\n"
+DIED = death_of("digest")
 
 # A development build's runtime says this of a failed write, and others don't. It's usually before
 # the game's own words, but on a busy machine it can come after them.
@@ -47,8 +46,7 @@ class Recorded(Game):
         return self.file().read_text().split("\nchosen seed\n")[1]
 
     def tamper(self):
-        os.kill(self.pids["digest"], signal.SIGKILL)
-        assert eventually(lambda: state_of(self.pids["digest"]) == "Z")
+        self.kill_helper("digest")
         self.type("locks")
 
     def read_errors(self):
@@ -72,12 +70,6 @@ class Recorded(Game):
 
 def seconds(moment):
     return datetime.strptime(moment, "%Y-%m-%dT%H:%M:%S%z").timestamp()
-
-
-def marks(lab):
-    command = [os.environ["PROGRAM"], "--marks", lab]
-    table = subprocess.check_output(command, text=True, stderr=subprocess.PIPE)
-    return table.splitlines()[1:]
 
 
 def each_line_is_there_before_its_page():
@@ -106,11 +98,7 @@ def each_complaint_earns_the_points_that_were_shown():
     games = {case: Recorded(["--case", case]) for case in COMPLAINTS}
     for case, game in games.items():
         game.begin().say("children")
-        standing = set(SUSPECTS)
-        for question, expected in COMPLAINTS[case].items():
-            rows = rows_of(game.say(question))
-            standing = {name for name in standing if SHOWS[question](rows[name]) == expected}
-        [culprit] = standing
+        culprit = game.find_culprit(case)
         [shown] = re.findall(r"(\d+) of 100 points", game.say(f"accuse {culprit} 1 3"))
         game.expect_end(0)
         cells = ",".join(shown if each == case else "" for each in COMPLAINTS)
@@ -122,11 +110,10 @@ def the_teacher_hears_of_a_real_advantage(seed, turns):
     game = Recorded(["--case", "payroll", *seed, *turns]).begin()
     game.process.kill()
     game.process.wait()
-    command = [os.environ["PROGRAM"], "--marks", game.lab]
-    run = subprocess.run(command, capture_output=True, text=True)
+    exit_code, table, errors = run_marks(game.lab)
     remarks = ["a chosen seed"] * bool(seed) + ["5 turns, not 4"] * (5 in turns)
-    assert run.stderr == "".join(f"detective: ann's payroll had {each}\n" for each in remarks), run
-    assert run.returncode == 0 and run.stdout.endswith("\nann,,0,,,,,0,1,0\n"), run
+    assert errors == "".join(f"detective: ann's payroll had {each}\n" for each in remarks), errors
+    assert exit_code == 0 and table.endswith("\nann,,0,,,,,0,1,0\n"), (exit_code, table)
 
 
 def games_start_together_under_one_name():
@@ -222,7 +209,7 @@ def a_closed_pipe_or_a_kill_adds_no_ending():
     game = Recorded().begin()
     game.process.stdout.close()
     game.type("quit")
-    game.expect_end(1, "detective: \"standard output\": it's closed\n")
+    game.expect_end(1, CLOSED_OUTPUT)
     assert game.after_heading() == ""
 
     game = Recorded().begin()
@@ -262,11 +249,10 @@ def a_mark_that_could_not_be_written_is_handed_over():
     so_far = game.file().read_text()
     message = game.limit_record(len(so_far))
     assert "FULL CREDIT: 100 of 100" in game.say("accuse archiver 1 2")
-    whole = f"{so_far}accuse archiver 1 2\nseed 4\n"
-    request = f"Give this to your teacher, to save in place of {game.file()}:\n"
-    game.expect_end(1, message + request + whole)
+    handout = game.expect_handout(1, message)
+    assert handout == f"{so_far}accuse archiver 1 2\nseed 4\n"
 
-    game.file().write_text(whole)
+    game.file().write_text(handout)
     assert marks(game.lab) == ["ann,,100,,,,,100,1,0"]
 
 
@@ -320,7 +306,7 @@ def more_trouble_does_not_lose_the_handout(is_signal):
         handout = game.expect_handout(-signal.SIGINT, message)
     else:
         game.process.stdout.close()
-        handout = game.expect_handout(1, message + "detective: \"standard output\": it's closed\n")
+        handout = game.expect_handout(1, message + CLOSED_OUTPUT)
     assert handout == f"{so_far}accuse archiver guess\nseed 4\n"
 
 

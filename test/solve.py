@@ -5,7 +5,7 @@ import sys
 from concurrent.futures import ThreadPoolExecutor
 
 sys.dont_write_bytecode = True
-from student import COMPLAINTS, SHOWS, SUSPECTS, Game, rows_of, state_of
+from student import COMPLAINTS, Game, state_of
 
 
 def descriptors(pid):
@@ -22,21 +22,20 @@ REALLY_SHOWS = {
 }
 
 
+class CrossChecked(Game):
+    def who_shows(self, question):
+        showing = super().who_shows(question)
+        if question in REALLY_SHOWS:
+            really = {name for name, pid in self.pids.items() if REALLY_SHOWS[question](pid)}
+            assert showing == really, (self.process.args, question, showing, really)
+        return showing
+
+
 def solve(case, seed):
     facts = COMPLAINTS[case]
-    game = Game("--case", case, "--seed", seed, "--turns", len(facts)).begin()
-    standing = set(SUSPECTS)
-    for question, expected in facts.items():
-        assert len(standing) > 1, (case, seed, "solved early")
-        for name, row in rows_of(game.say(question)).items():
-            shows = SHOWS[question](row)
-            if question in REALLY_SHOWS:
-                assert shows == REALLY_SHOWS[question](game.pids[name]), (case, seed, name, row)
-            if shows != expected:
-                standing.discard(name)
-
+    game = CrossChecked("--case", case, "--seed", seed, "--turns", len(facts)).begin()
+    culprit = game.find_culprit(case)
     assert "no turns left" in game.say("memory")
-    [culprit] = standing
     debrief = game.say(f"accuse {culprit} {' '.join(str(n + 1) for n in range(len(facts)))}")
     assert "FULL CREDIT: 100 of 100 points" in debrief, (case, seed, debrief)
     game.expect_end(0)

@@ -1,11 +1,42 @@
 """Drives the built game for the scripts beside this one, and looks at its helpers from outside."""
 import os
 import re
+import resource
+import signal
 import subprocess
 import tempfile
 import time
 
 SUSPECTS = ["archiver", "backup", "courier", "digest", "exporter", "fetcher"]
+CLOSED_OUTPUT = "detective: \"standard output\": it's closed\n"
+
+
+def death_of(name):
+    return f"detective: the {name} has died, so the case is void\n"
+
+
+def reset_signals():
+    """Call this first in a script that signals the game."""
+    # The game would inherit these as ignored if the script were run in the background, or by nohup.
+    for inherited in [signal.SIGINT, signal.SIGHUP, signal.SIGQUIT]:
+        signal.signal(inherited, signal.SIG_DFL)
+
+    # SIGQUIT would otherwise leave a core file.
+    resource.setrlimit(resource.RLIMIT_CORE, (0, 0))
+
+
+def run_marks(lab, **settings):
+    """Returns the exit code, the table and the errors."""
+    command = [os.environ["PROGRAM"], "--marks", lab]
+    run = subprocess.run(command, capture_output=True, timeout=50, env={**os.environ, **settings})
+    return run.returncode, run.stdout.decode(), run.stderr.decode()
+
+
+def marks(lab):
+    """Returns the students' rows. No record may be bad."""
+    exit_code, table, errors = run_marks(lab)
+    assert exit_code == 0, errors
+    return table.splitlines()[1:]
 
 
 def state_of(pid):
@@ -110,6 +141,25 @@ class Game:
     def say(self, line):
         self.type(line)
         return self.read_page()
+
+    def who_shows(self, question):
+        """Asks a question, and returns the suspects whose rows show its sign."""
+        rows = rows_of(self.say(question))
+        return {name for name in SUSPECTS if SHOWS[question](rows[name])}
+
+    def find_culprit(self, case):
+        """Asks about each of the complaint's facts, and reasons from the tables alone."""
+        standing = set(SUSPECTS)
+        for question, culprit_shows in COMPLAINTS[case].items():
+            assert len(standing) > 1, (self.process.args, "solved early")
+            showing = self.who_shows(question)
+            standing = standing & showing if culprit_shows else standing - showing
+        [culprit] = standing
+        return culprit
+
+    def kill_helper(self, name):
+        os.kill(self.pids[name], signal.SIGKILL)
+        assert eventually(lambda: state_of(self.pids[name]) == "Z")
 
     def read_errors(self):
         return self.process.stderr.read().decode()
