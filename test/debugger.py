@@ -34,32 +34,42 @@ def expect_only_zombies(game, held):
     assert os.listdir(game.temp) == []
 
 
-game = solved_game()
-culprit = game.pids["exporter"]
-attach(culprit)
-accused = time.monotonic()
-debrief = game.say("accuse exporter 1 2 3")
-assert "FULL CREDIT: 100 of 100 points" in debrief, game.process.stderr.read()
-assert "All the helpers have been stopped." in debrief, game.process.stderr.read()
-assert game.process.wait() == 0 and time.monotonic() - accused < 10
-expect_only_zombies(game, [culprit])
+def a_traced_helper_does_not_hold_up_the_end():
+    game = solved_game()
+    culprit = game.pids["exporter"]
+    attach(culprit)
+    accused = time.monotonic()
+    debrief = game.say("accuse exporter 1 2 3")
+    assert "FULL CREDIT: 100 of 100 points" in debrief, game.process.stderr.read()
+    assert "All the helpers have been stopped." in debrief, game.process.stderr.read()
+    assert game.process.wait() == 0 and time.monotonic() - accused < 10
+    expect_only_zombies(game, [culprit])
 
-# A helper's child can't be collected either, and the game doesn't wait for that.
-game = Game("--case", "defunct", "--seed", 1).begin()
-[worker] = [pid for each in game.pids.values() for pid in descendants(each) if state_of(pid) != "Z"]
-attach(worker)
-gave_up = time.monotonic()
-assert "All the helpers have been stopped." in game.say("quit"), game.process.stderr.read()
-assert game.process.wait() == 0 and time.monotonic() - gave_up < 10
-expect_only_zombies(game, [worker])
 
-# This tracer, like a suspended strace, holds a helper on its way out, so it can't even die. The
-# game has to say so and fail, but only after the verdict, and it still stops the others.
-game = solved_game()
-held = game.pids["archiver"]
-attach(held, PTRACE_O_TRACEEXIT)
-debrief = game.say("accuse exporter 1 2 3")
-assert "FULL CREDIT: 100 of 100 points" in debrief and "have been stopped" not in debrief, debrief
-ending = (game.process.wait(), game.process.stderr.read())
-assert ending == (1, b"detective: a helper was killed, but hasn't gone yet\n"), ending
-assert [pid for pid in game.helpers if state_of(pid) not in (None, "Z")] == [held]
+def a_traced_descendant_does_not_hold_up_the_end():
+    game = Game("--case", "defunct", "--seed", 1).begin()
+    children = [pid for each in game.pids.values() for pid in descendants(each)]
+    [worker] = [pid for pid in children if state_of(pid) != "Z"]
+    attach(worker)
+    gave_up = time.monotonic()
+    assert "All the helpers have been stopped." in game.say("quit"), game.process.stderr.read()
+    assert game.process.wait() == 0 and time.monotonic() - gave_up < 10
+    expect_only_zombies(game, [worker])
+
+
+def a_helper_that_cannot_die_fails_the_game_after_the_verdict():
+    """This tracer, like a suspended strace, holds it on its way out. The others still stop."""
+    game = solved_game()
+    held = game.pids["archiver"]
+    attach(held, PTRACE_O_TRACEEXIT)
+    debrief = game.say("accuse exporter 1 2 3")
+    assert "FULL CREDIT: 100 of 100 points" in debrief, debrief
+    assert "have been stopped" not in debrief, debrief
+    ending = (game.process.wait(), game.process.stderr.read())
+    assert ending == (1, b"detective: a helper was killed, but hasn't gone yet\n"), ending
+    assert [pid for pid in game.helpers if state_of(pid) not in (None, "Z")] == [held]
+
+
+a_traced_helper_does_not_hold_up_the_end()
+a_traced_descendant_does_not_hold_up_the_end()
+a_helper_that_cannot_die_fails_the_game_after_the_verdict()
