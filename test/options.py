@@ -65,7 +65,23 @@ def two_turns_open_a_case(seed, complaints):
     assert "A solution in 2 turns" in debrief and replay_options(debrief)[1] in complaints, debrief
 
 
-def the_readme_example_earns_full_credit():
+def the_readme_example_runs_as_shown():
+    game = Game("--case", "payroll", "--seed", 4).begin()
+    assert rows_of(game.say("locks")) == {
+        "archiver": "ledger (shared)",
+        "backup": "ledger (shared)",
+        "courier": "-",
+        "digest": "-",
+        "exporter": "diary (exclusive)",
+        "fetcher": "-",
+    }
+    assert game.who_shows("state") == {"archiver", "digest", "fetcher"}
+    debrief = game.say("accuse archiver 1 2")
+    assert "FULL CREDIT: 100 of 100 points. It was the archiver" in debrief, debrief
+    game.expect_end(0)
+
+
+def a_piped_solution_earns_full_credit():
     game = Game("--case", "report", "--seed", 3)
     output, errors = game.process.communicate(b"pipes\ncpu\nwrites\naccuse exporter 1 2 3\n")
     assert b"FULL CREDIT: 100 of 100 points" in output, (output, errors)
@@ -91,7 +107,8 @@ with ThreadPoolExecutor(12) as students:
         students.submit(a_seed_alone_deals_the_same_case, 123_456_789_012),
         students.submit(two_turns_open_a_case, 0, ["payroll", "memory", "disk", "defunct"]),
         students.submit(two_turns_open_a_case, 4, ["payroll"]),
-        students.submit(the_readme_example_earns_full_credit),
+        students.submit(the_readme_example_runs_as_shown),
+        students.submit(a_piped_solution_earns_full_credit),
     ]
     assert len(set(seeds)) > 1, "every game without a seed was given the same one"
     for game in games:

@@ -17,7 +17,7 @@ def offered(page):
     return re.findall(r"^  (\w+) +Who.*\?$", page, re.M)
 
 
-def the_readme_example_earns_full_credit_on_record():
+def a_lab_of_seven_questions_earns_full_credit_on_record():
     lab = Path(tempfile.mkdtemp(dir="."))
     options = "--case payroll --seed 4 --without children,pipes --student ann --record"
     game = Game(*options.split(), lab).begin()
@@ -66,9 +66,9 @@ def a_refusal_starts_nothing(case, without):
 
 
 with ThreadPoolExecutor(7) as students:
-    example = students.submit(the_readme_example_earns_full_credit_on_record)
+    recorded = students.submit(a_lab_of_seven_questions_earns_full_credit_on_record)
     list(students.map(a_case_is_dealt_and_solved_with_only_its_own_questions, COMPLAINTS))
-    example.result()
+    recorded.result()
 
 a_refusal_starts_nothing("payroll", "")
 for case, facts in COMPLAINTS.items():
