@@ -147,12 +147,6 @@ table can_follow(previous: Line, next: Line) -> Bool {
   _                                    | _            => false
 }
 
-fn check_order(lines: [Line]) {
-  for at in 1..lines.size {
-    if not can_follow(lines[at - 1], lines[at]) { fail Flaw.bad_line(at + 1) }
-  }
-}
-
 fn ending_of(lines: [Line]) -> Ending {
   match lines {
     [.., :accuse(made), :seed(seed)] => :accused(made, seed)
@@ -162,31 +156,34 @@ fn ending_of(lines: [Line]) -> Ending {
   }
 }
 
-// Fails unless the game could have been played. That goes for an accusation with no seed too.
-fn check_possible(lines: [Line], fault: Fault, allowance: Size, observations: Size) {
-  claim if succeeds {
-    fault.telltales().size <= allowance and observations <= allowance
-  }
+// Returns what the accusation cites, even if the record stops before its seed.
+fn citations_of(lines: [Line]) -> [Size] {
+  if lines is [.., :accuse(made)] | [.., :accuse(made), :seed(_)] { made.cited } else { [] }
+}
 
-  claim if succeeds and ending_of(lines) is :accused(made, _) {
-    every position in made.cited { position < observations }
-  }
-
-  if fault.telltales().size > allowance { fail Flaw.too_few_turns }
-  if observations > allowance { fail Flaw.overspent }
-  if lines.any(line => line is :accuse(made) and made.cited.any(at => at >= observations)) {
-    fail Flaw.not_observed
-  }
+// Returns why no game could have gone like this, or none if one could.
+fn impossibility(fault: Fault, allowance: Size, asked: [Question], cited: [Size]) -> Flaw? {
+  if fault.telltales().size > allowance { return :too_few_turns }
+  if asked.size > allowance { return :overspent }
+  if cited.any(position => position >= asked.size) { return :not_observed }
+  none
 }
 
 pub fn parse(contents: [u8]) -> Record {
   lines = parse_lines(contents)
   [:student(student), :opened(opened), :case(fault), :turns(allowance), ..] =
     lines else fail Flaw.no_heading
-  check_order(lines)
 
-  has_chosen_seed = lines.has(:chosen_seed)
-  asked = lines.filter_map(line => if line is :ask(question) { some(question) } else { none })
-  check_possible(lines, fault, allowance, asked.size)
+  var has_chosen_seed = false, asked = List<Question>()
+  for at in 1..lines.size {
+    if not can_follow(lines[at - 1], lines[at]) { fail Flaw.bad_line(at + 1) }
+    match lines[at] {
+      :chosen_seed => has_chosen_seed = true
+      :ask(question) => asked.push(question)
+      else => {}
+    }
+  }
+
+  if impossibility(fault, allowance, asked, citations_of(lines)) is some(flaw) { fail flaw }
   Record { student, opened, fault, allowance, has_chosen_seed, asked, ending: ending_of(lines) }
 }
