@@ -42,6 +42,7 @@
 - A case that's played to its end gets its debrief just before the helpers are stopped, even if recording its ending or stopping them fails.
 
 ### Helpers
+- An innocent that's sending, or holds a lock, keeps that up until the case ends, so that the evidence holds still. The complaints say that it would finish in time.
 - A helper uses at most about a seventh of a core and 25 MiB of memory. A leak and a deleted file start over when they reach their caps. There's no time limit on a case.
 - The helpers' files are in a private folder under $TMPDIR or /tmp. It's removed at the end, unless the game is killed outright.
 - A helper that a debugger holds is killed like the rest, and stays a zombie until the debugger lets go.
